@@ -1,0 +1,112 @@
+// Where every grain is. Other modules can only change a Ground through these methods, so no grain
+// is made or lost whatever they do.
+import ./grid { Column, Spot }
+
+pub const bucket_count = 8
+pub const grains_per_bucket = 60
+pub const spoil_limit = bucket_count * grains_per_bucket
+
+pub type Soil = sand | clay
+
+// A grain's id is the index of the cell that it started in.
+pub data Grain { id: Int, soil: Soil }
+
+// The room that a grain left when the drill took it, at the tick `opened_at`.
+pub data Cavity { left_by: Grain, opened_at: Int }
+
+pub type Cell = air | rock | grain(Grain) | cavity(Cavity)
+
+pub fn Cell.is_grain(self) -> Bool { self is :grain(_) }
+
+// Soil is what can shift: a grain, or a cavity among grains.
+pub fn Cell.is_soil(self) -> Bool { self is :grain(_) | :cavity(_) }
+
+// `spoil` is the grains in the buckets, in the order that they were taken.
+pub type Ground {
+  pub readonly cells: List<Cell>,
+  pub readonly spoil: List<Grain>,
+  pub readonly starting_count: Int,
+} where cells.size == grid.cell_count and spoil.size <= spoil_limit
+  claim @cells.count(Cell.is_grain) + @spoil.size == @starting_count
+
+pub fn Ground.new(take cells: List<Cell>) -> Ground {
+  require cells.size == grid.cell_count
+  claim result.cells == cells and result.spoil.is_empty()
+
+  Ground { starting_count: cells.count(Cell.is_grain), cells, spoil: [] }
+}
+
+pub fn Ground.at(self, spot: Spot) -> Cell { @cells[spot.index()] }
+
+pub fn Ground.has_room_for_spoil(self) -> Bool { @spoil.size < spoil_limit }
+
+// The first row of a column that isn't open air.
+pub fn Ground.top(self, column: Column) -> Int {
+  for row in 0..grid.rows {
+    if @at(Spot { column, row }) is not :air { return row }
+  }
+
+  grid.rows
+}
+
+// Whether two states of the ground have the same buckets, and count from the same start.
+pub spec fn has_same_books(a: Ground, b: Ground) -> Bool {
+  a.spoil == b.spoil and a.starting_count == b.starting_count
+}
+
+// Every movement of the ground is made of these exchanges.
+pub fn Ground.exchange(edit self, a: Spot, b: Spot) {
+  claim has_same_books(self, old self)
+  claim @at(a) == old @at(b) and @at(b) == old @at(a)
+
+  @cells.swap(a.index(), b.index())
+}
+
+// A cavity that has reached the surface becomes open air. Any other cell is left as it is.
+pub fn Ground.vent(edit self, spot: Spot) {
+  claim has_same_books(self, old self)
+
+  if @at(spot) is :cavity(_) { @cells[spot.index()] = :air }
+}
+
+// The drill's tip covers its own cell and the four that touch it.
+pub fn is_at_tip(spot: Spot, tip: Spot) -> Bool {
+  (spot.column - tip.column).abs() + (spot.row - tip.row).abs() <= 1
+}
+
+// Moves the grains at the drill's tip to the buckets, while there's room in them.
+pub fn Ground.bite(edit self, tip: Spot, now: Int) {
+  claim every spot: Spot { is_at_tip(spot, tip) or @at(spot) == (old self).at(spot) }
+  claim if @has_room_for_spoil() {
+    every spot: Spot { not (is_at_tip(spot, tip) and @at(spot).is_grain()) }
+  }
+
+  claim has_only_taken_from(tip, old self, self)
+
+  @take_grain(tip.column, tip.row, now)
+  @take_grain(tip.column - 1, tip.row, now)
+  @take_grain(tip.column + 1, tip.row, now)
+  @take_grain(tip.column, tip.row - 1, now)
+  @take_grain(tip.column, tip.row + 1, now)
+}
+
+// The buckets have kept what they had, and have gained at most five grains, each of which was at
+// the tip.
+pub spec fn has_only_taken_from(tip: Spot, before: Ground, after: Ground) -> Bool {
+  after.starting_count == before.starting_count
+    and before.spoil.size <= after.spoil.size <= before.spoil.size + 5
+    and (every k, grain in before.spoil { after.spoil[k] == grain })
+    and (every k in before.spoil.size..after.spoil.size { was_at_tip(after.spoil[k], tip, before) })
+}
+
+spec fn was_at_tip(grain: Grain, tip: Spot, ground: Ground) -> Bool {
+  any spot: Spot { is_at_tip(spot, tip) and ground.at(spot) == :grain(grain) }
+}
+
+fn Ground.take_grain(edit self, column: Int, row: Int, now: Int) {
+  spot = grid.spot_at(column, row) else return
+  :grain(grain) = @at(spot) else return
+  if not @has_room_for_spoil() { return }
+  @spoil.push(grain)
+  @cells[spot.index()] = :cavity(Cavity { left_by: grain, opened_at: now })
+}
