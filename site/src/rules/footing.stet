@@ -1,0 +1,42 @@
+// How the tower's foundation, a rigid slab, rests on the uneven columns of grains beneath it.
+import ./grid { Column }
+import ./ground { Ground }
+
+pub const half_width = 32
+pub const first_column = grid.middle - half_width
+pub const end_column = grid.middle + half_width
+
+// Leans are whole numbers of millionths of a degree, and are positive to the right.
+pub const degree = 1_000_000
+const radian = 57_295_780.0
+
+// The underside of the slab is a straight line. It's at the row `depth` in the middle, and drops by
+// `slope` rows with each column to the right.
+pub data Footing { depth: F64, slope: F64 }
+
+// Each column pushes back like a spring, so the slab settles on the line that fits their tops best.
+pub fn Footing.on(ground: Ground) -> Footing {
+  var total = 0.0, moment = 0.0, spread = 0.0
+  for column in first_column..end_column {
+    (top, offset) = (F64(ground.top(column)), offset_of(column))
+    total += top
+    moment += top * offset
+    spread += offset * offset
+  }
+
+  Footing { depth: total / F64(2 * half_width), slope: moment / spread }
+}
+
+// The slope is small enough to stand for its angle.
+pub fn Footing.tilted(depth: F64, lean: Int) -> Footing { Footing { depth, slope: radians(lean) } }
+
+pub fn Footing.lean(self) -> Int { (@slope * radian).to_int_clamped() }
+
+pub fn Footing.underside(self, column: Column) -> F64 { @depth + @slope * offset_of(column) }
+
+pub fn is_beneath(column: Int) -> Bool { first_column <= column < end_column }
+
+pub fn radians(lean: Int) -> F64 { F64(lean) / radian }
+
+// How far the center of a column is to the right of the tower's.
+pub fn offset_of(column: Int) -> F64 { F64(column - grid.middle) + 0.5 }
