@@ -1,0 +1,53 @@
+// A leaning tower presses hardest on its low edge, and squeezes the soil out from under it. That
+// makes it lean further, which makes it press harder still.
+import math { pi }
+import random { Rng }
+import ./footing
+import ./grid { Column, Side, Spot }
+import ./ground { Ground, has_same_books }
+
+// Each grain along a curved line moves up one place, from under the slab's edge to the lawn beside
+// it, which heaves by one grain. Nothing moves if rock is in the way or the heap is too high.
+pub fn squeeze_out(edit ground: Ground, side: Side, edit rng: Rng) {
+  claim has_same_books(ground, old ground)
+
+  inlet = column_from_edge(side, -rng.below(12))
+  outlet = column_from_edge(side, 2 + rng.below(14))
+  var gap = grid.spot_at(outlet, ground.top(outlet) - 1) else return
+  line = slip_line(ground, outlet, inlet, 5 + rng.below(9)) else return
+  if not line.all(spot => ground.at(spot).is_soil()) { return }
+  for spot in line {
+    ground.exchange(gap, spot)
+    gap = spot
+  }
+}
+
+// Counts outward from the slab's last column on one side.
+fn column_from_edge(side: Side, distance: Int) -> Column {
+  match side {
+    :left => footing.first_column - distance
+    :right => footing.end_column - 1 + distance
+  }
+}
+
+// An unbroken line of cells from the top of one column to the top of another, which sags `dip` rows
+// below the lowest ground between them. It's none if it would leave the grid.
+fn slip_line(ground: Ground, from: Column, to: Column, dip: Int) -> List<Spot>? {
+  var lowest = 0
+  for column in min(from, to)..=max(from, to) { lowest = max(lowest, ground.top(column)) }
+
+  span = (to - from).abs()
+  var line = List<Spot>(), row = ground.top(from)
+  for k in 0..=span {
+    column: Column = if from < to { from + k } else { from - k }
+    sag = F64(dip) * (pi * (F64(k) + 0.5) / F64(span)).sin()
+    last_row = if k == span { ground.top(column) } else { lowest + sag.to_int_clamped() }
+    line.push(try grid.spot_at(column, row))
+    while row != last_row {
+      row += (last_row - row).clamp(-1, 1)
+      line.push(try grid.spot_at(column, row))
+    }
+  }
+
+  line
+}

@@ -1,0 +1,71 @@
+// The tower, which follows its bed, and the lead weights that can be stacked against its lean.
+import random { Rng }
+import ./creep
+import ./footing { Footing, degree }
+import ./grid { Side }
+import ./ground { Ground, has_same_books }
+
+pub const falling_lean = 8 * degree
+pub const most_weights = 6
+
+// The stack is on the right if this is positive, and on the left if it's negative.
+pub type Weights = Int where -most_weights <= it <= most_weights
+
+// A weight offsets this much lean in the load on the ground. It also bends the tower back a little,
+// but only for as long as it's there.
+const pull_per_weight = 450_000
+const bend_per_weight = 50_000
+
+// The ground bears this much lean without creeping, and gives up a grain for each `grain_strain`
+// that builds up beyond it.
+const bearable_lean = degree
+const grain_strain = 6_000 * degree
+
+// The tower closes one part in this many of the way to its bed at each tick.
+const sluggishness = 16
+
+// `depth` is the row of the middle of the slab's underside.
+pub type Tower {
+  pub readonly lean: Int,
+  pub readonly depth: F64,
+  pub readonly weights: Weights = 0,
+  softness: Int,
+  strain: Int = 0,
+}
+
+pub fn Tower.new(ground: Ground, softness: Int) -> Tower {
+  bed = Footing.on(ground)
+  Tower { lean: bed.lean(), depth: bed.depth, softness }
+}
+
+pub fn Tower.has_fallen(self) -> Bool { @lean.abs() >= falling_lean }
+
+pub fn Tower.high_side(self) -> Side {
+  if @lean >= 0 { :left } else { :right }
+}
+
+// Weights only go on the high side, so a stack on the low side has to come off first.
+pub fn Tower.can_add_weight(self) -> Bool {
+  0 <= @weights * grid.sign_of(@high_side()) < most_weights
+}
+
+pub fn Tower.add_weight(edit self) {
+  if @can_add_weight() { @weights += grid.sign_of(@high_side()) }
+}
+
+pub fn Tower.lift_weight(edit self) { @weights -= Int(@weights).clamp(-1, 1) }
+
+pub fn Tower.step(edit self, edit ground: Ground, edit rng: Rng) {
+  claim has_same_books(ground, old ground)
+
+  load = @lean + @weights * pull_per_weight
+  @strain += max(load.abs() - bearable_lean, 0) * @softness
+  if @strain >= grain_strain {
+    @strain -= grain_strain
+    creep.squeeze_out(edit ground, if load > 0 { :right } else { :left }, edit rng)
+  }
+
+  bed = Footing.on(ground)
+  @lean += (bed.lean() + @weights * bend_per_weight - @lean) / sluggishness
+  @depth += (bed.depth - @depth) / F64(sluggishness)
+}
