@@ -1,0 +1,72 @@
+// The record of the lean, and the rule for declaring the tower safe.
+import ./calendar { ticks_per_day }
+import ./footing { degree }
+import ./ground { Soil }
+
+pub const lean_limit = degree / 2
+pub const movement_limit = degree / 100
+pub const watch_days = 21
+pub const watch_ticks = watch_days * ticks_per_day
+
+// One tick of the record. `bite` is the soil that the drill took then, if it took any.
+pub data Reading { lean: Int, weights: Int = 0, bite: Soil? = none }
+
+// How far the lean changed in the day up to reading k, or since the start if that's less.
+pub fn movement_at(readings: [Reading], k: Int) -> Int {
+  require 0 <= k < readings.size
+
+  readings[k].lean - readings[max(k - ticks_per_day, 0)].lean
+}
+
+// A tower that's held by weights, or is still being drilled, hasn't shown what it does by itself.
+fn is_calm_at(readings: [Reading], k: Int) -> Bool {
+  require 0 <= k < readings.size
+
+  readings[k].lean.abs() <= lean_limit
+    and movement_at(readings, k).abs() <= movement_limit
+    and readings[k].weights == 0
+    and readings[k].bite is none
+}
+
+// `calm_ticks` counts the unbroken run of calm readings at the end of the record.
+pub type Watch { pub readonly readings: List<Reading>, pub readonly calm_ticks: Size }
+  where readings.size > 0 and calm_ticks <= readings.size
+  claim every k in @readings.size - @calm_ticks..@readings.size { is_calm_at(@readings, k) }
+  claim @calm_ticks == @readings.size or not is_calm_at(@readings, @readings.size - @calm_ticks - 1)
+
+pub fn Watch.new(first: Reading) -> Watch {
+  claim result.readings == [first]
+
+  readings: List<Reading> = [first]
+  Watch { calm_ticks: if is_calm_at(readings, 0) { 1 } else { 0 }, readings }
+}
+
+pub fn Watch.record(edit self, reading: Reading) {
+  claim @readings == old @readings + [reading]
+
+  @readings.push(reading)
+  @calm_ticks = if is_calm_at(@readings, @readings.size - 1) { @calm_ticks + 1 } else { 0 }
+}
+
+pub fn Watch.latest(self) -> Reading { @readings[@readings.size - 1] }
+
+pub fn Watch.movement(self) -> Int { movement_at(@readings, @readings.size - 1) }
+
+pub fn Watch.is_safe(self) -> Bool {
+  spec end = @readings.size
+
+  claim result
+    == (end >= watch_ticks and (every k in end - watch_ticks..end { is_calm_at(@readings, k) }))
+
+  // The harm would be to call a tower safe that has lately leaned or moved. These figures are
+  // written out, so that a slip in a constant or a helper above can't change them too.
+  claim if result {
+    end >= 420
+      and (every k in end - 420..end { -500_000 <= @readings[k].lean <= 500_000 })
+      and (every k in max(end - 420, 20)..end {
+        -10_000 <= @readings[k].lean - @readings[k - 20].lean <= 10_000
+      })
+  }
+
+  @calm_ticks >= watch_ticks
+}
