@@ -1,0 +1,49 @@
+import ./plots { Plot }
+
+const near = Spot { column: 80, row: 24 }
+const deep = Spot { column: 90, row: 40 }
+const across = Spot { column: 130, row: 30 }
+
+// The tick and the place of each bite.
+fn bites_for(orders: [Spot]) -> List<(Int, Spot)> {
+  var drill = Drill(near), bites = List<(Int, Spot)>()
+  for spot in orders { drill.order(spot) }
+  for tick in 0..400 {
+    if drill.step() is some(tip) { bites.push((tick, tip)) }
+  }
+
+  expect drill.phase == :parked and drill.is_ready()
+  bites
+}
+
+expect bites_for([]).is_empty()
+expect bites_for([deep, near]) == [(10, deep), (37, near)]
+
+test "the drill stays in for a second bite at one place" {
+  expect bites_for([deep, deep]) == [(10, deep), (21, deep)]
+}
+
+test "the rig takes time to drive round the tower" { expect bites_for([across]) == [(51, across)] }
+
+test "only four orders can wait" { expect bites_for([deep; 9]).size == 4 }
+
+test "soil that's in reach is aimed at exactly" {
+  ground = Plot.meadow.ground()
+  spot = each(near, deep, across)
+  expect reachable(ground, Footing.on(ground), spot) == spot
+}
+
+test "wherever it's pointed, the drill aims at soil and passes under the slab" (wanted: Spot) {
+  ground = each(Plot.meadow, Plot.harbor, Plot.marsh).ground()
+  slab = Footing.on(ground)
+  aim = reachable(ground, slab, wanted) else panic("nothing is in reach")
+  expect ground.at(aim).is_grain()
+
+  pivot_x = pivot_distance * F64(grid.sign_of(aim.side()))
+  for column in footing.first_column..footing.end_column {
+    along = (footing.offset_of(column) - pivot_x) / (footing.offset_of(aim.column) - pivot_x)
+    if along <= 1.0 {
+      expect pivot_row + along * (F64(aim.row) - pivot_row) > slab.underside(column) + 1.0
+    }
+  }
+}
