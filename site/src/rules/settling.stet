@@ -66,28 +66,36 @@ fn next_to_fall(ground: Ground, gap: Spot, edit rng: Rng) -> Spot? {
   if ground.at(beside).is_grain() { beside } else { above }
 }
 
-// Where the columns to the left of a line stand too high for the slab, taken together, a grain is
-// pushed across that line to the right, and the other way if they're too low. That fills the hollow
-// that a bite leaves, and hardly changes the lean.
+// The slab pushes grains from where its bed stands too high to where it's hollow. Each push to the
+// right is matched by one to the left, so this never changes the lean.
 fn press_bed(edit ground: Ground) {
   claim has_same_books(ground, old ground)
 
-  slab = Footing.on(ground)
-  var surplus = 0.0
-  for column in footing.first_column..footing.end_column - 1 {
-    surplus += slab.underside(column) - F64(ground.top(column))
-    if surplus > most_surplus {
-      shift_top(edit ground, column, column + 1)
-      surplus -= 1.0
-    } else if surplus < -most_surplus {
-      shift_top(edit ground, column + 1, column)
-      surplus += 1.0
-    }
+  for _ in 0..pushes_per_tick {
+    surpluses = surpluses_under_slab(ground)
+    (most, after_most) = surpluses.max_by(pair => pair.0) else return
+    (least, after_least) = surpluses.min_by(pair => pair.0) else return
+
+    // Unless they differ by more than one grain, a push would make the bed no flatter.
+    if most - least < 1.1 { return }
+    shift_top(edit ground, after_most, after_most + 1)
+    shift_top(edit ground, after_least + 1, after_least)
   }
 }
 
-// With much less slack than this, a grain could be pushed back and forth forever.
-const most_surplus = 0.9
+const pushes_per_tick = 4
+
+// For each column but the slab's last, how many grains too many there are up to and including it.
+fn surpluses_under_slab(ground: Ground) -> List<(F64, Column)> {
+  slab = Footing.on(ground)
+  var surpluses = List<(F64, Column)>(), surplus = 0.0
+  for column in footing.first_column..footing.end_column - 1 {
+    surplus += slab.underside(column) - F64(ground.top(column))
+    surpluses.push((surplus, column))
+  }
+
+  surpluses
+}
 
 // Beside the tower, a grain rolls off any step that's more than one grain high.
 fn slump_banks(edit ground: Ground) {

@@ -41,6 +41,14 @@ test "a bite under the high side eases the slab back, but only once it has close
   expect 200_000 < before - Footing.on(ground).lean() < 400_000
 }
 
+test "pressing the bed flat doesn't change the lean" {
+  var ground = Plot.meadow.ground()
+  for _ in 0..8 { shift_top(edit ground, 80, 10) }
+  (before, hollow) = (Footing.on(ground).lean(), ground.top(80))
+  for _ in 0..50 { press_bed(edit ground) }
+  expect Footing.on(ground).lean() == before and ground.top(80) < hollow - 5
+}
+
 test "after any bites, the ground comes to rest with no holes, and close under the slab" (
   bites: [(u8, u8); 30],
 ) {
@@ -62,6 +70,6 @@ test "after any bites, the ground comes to rest with no holes, and close under t
 
   slab = Footing.on(ground)
   for column in footing.first_column..footing.end_column {
-    expect (slab.underside(column) - F64(ground.top(column))).abs() < 2.0
+    expect (slab.underside(column) - F64(ground.top(column))).abs() < 1.1
   }
 }
