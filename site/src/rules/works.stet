@@ -1,0 +1,105 @@
+// One attempt at one tower: all of the rules, put together and moved on a tick at a time.
+import random { Rng }
+import ./calendar { ticks_per_day }
+import ./drill { Drill }
+import ./footing { Footing }
+import ./grid { Side, Spot }
+import ./ground { Ground, Soil, has_only_taken_from, has_same_books }
+import ./plots { Plot }
+import ./settling
+import ./tower { Tower }
+import ./watch { Reading, Watch }
+
+pub type Verdict = leaning | safe | fallen
+
+pub type Works {
+  pub readonly plot: Plot,
+  pub readonly ground: Ground,
+  pub readonly tower: Tower,
+  pub readonly drill: Drill,
+  pub readonly watch: Watch,
+  rng: Rng,
+}
+  // The watch judges the tower as it really stands.
+  claim @watch.latest().lean == @tower.lean
+
+pub fn Works.new(plot: Plot, seed: Int = 1) -> Works {
+  ground = plot.ground()
+  tower = Tower(ground, plot.softness)
+  Works {
+    plot,
+    drill: Drill(under_edge(tower.high_side())),
+    watch: Watch(Reading { lean: tower.lean }),
+    ground,
+    tower,
+    rng: random.new(seed),
+  }
+}
+
+// A good place for a first bite.
+pub fn under_edge(side: Side) -> Spot {
+  Spot { column: if side == :left { grid.middle - 24 } else { grid.middle + 23 }, row: 23 }
+}
+
+// The number of ticks that have passed.
+pub fn Works.now(self) -> Int { @watch.readings.size - 1 }
+
+pub fn Works.day(self) -> Int { @now() / ticks_per_day + 1 }
+
+pub fn Works.verdict(self) -> Verdict {
+  claim (result == :safe) == (@watch.is_safe() and @tower.weights == 0)
+  claim result != :safe or -500_000 <= @tower.lean <= 500_000
+
+  if @tower.has_fallen() { return :fallen }
+  if @watch.is_safe() and @tower.weights == 0 { :safe } else { :leaning }
+}
+
+// Where the drill would bite if it were sent to `wanted`.
+pub fn Works.aim_for(self, wanted: Spot) -> Spot? {
+  if @tower.has_fallen() or not @ground.has_room_for_spoil() { return none }
+  drill.reachable(@ground, Footing.tilted(@tower.depth, @tower.lean), wanted)
+}
+
+// What a player can do. None of these touches the ground or the record.
+pub type Command = bite(Spot) | add_weight | lift_weight
+
+pub fn Works.obey(edit self, command: Command) {
+  claim identical(@ground, old @ground) and identical(@watch, old @watch)
+
+  if @tower.has_fallen() { return }
+  match command {
+    :bite(wanted) => if @aim_for(wanted) is some(aim) { @drill.order(aim) }
+    :add_weight => @tower.add_weight()
+    :lift_weight => @tower.lift_weight()
+  }
+}
+
+// Everything stops once the tower has fallen.
+pub fn Works.step(edit self) {
+  // Grains only ever leave the ground from the drill's tip.
+  claim if @drill.tip() is some(tip) {
+    has_only_taken_from(tip, old @ground, @ground)
+  } else {
+    has_same_books(@ground, old @ground)
+  }
+
+  // The record gains one reading at each tick, and none is ever changed or dropped.
+  claim old @tower.has_fallen() or @watch.readings == old @watch.readings + [@watch.latest()]
+  claim old @tower.has_fallen() or @watch.latest().weights == @tower.weights
+  claim (@watch.latest().bite is not none) or @ground.spoil.size == old @ground.spoil.size
+  claim not old @tower.has_fallen() or identical(self, old self)
+
+  if @tower.has_fallen() { return }
+  now = @now()
+  bite = if @drill.step() is some(tip) { bite_at(edit @ground, tip, now) } else { none }
+  settling.settle(edit @ground, now, edit @rng)
+  @tower.step(edit @ground, edit @rng)
+  @watch.record(Reading { lean: @tower.lean, weights: @tower.weights, bite })
+}
+
+// Gives the soil of the first grain that was taken.
+fn bite_at(edit ground: Ground, tip: Spot, now: Int) -> Soil? {
+  taken = ground.spoil.size
+  ground.bite(tip, now)
+  ground.spoil.get(taken)?.soil
+}

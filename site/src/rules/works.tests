@@ -1,0 +1,63 @@
+import ./footing { degree }
+import ./ground { Grain }
+
+fn pass_days(edit works: Works, days: Int) {
+  for _ in 0..days * ticks_per_day { works.step() }
+}
+
+// Bites under the high side until the tower looks upright, with no thought for what's still to
+// settle. `depth_of` chooses the row for each bite.
+fn drill_until_upright(edit works: Works, depth_of: fn(Int) -> Int) {
+  var bites = 0
+  while works.tower.lean > degree / 2 and works.day() < 200 {
+    if works.drill.is_ready() {
+      spot = grid.spot_at(74 + bites % 5 * 3, depth_of(bites)) else panic("off the grid")
+      works.obey(:bite(spot))
+      bites += 1
+    }
+
+    works.step()
+  }
+}
+
+test "impatience in clay tips the tower the other way" {
+  var works = Works(:meadow)
+  drill_until_upright(edit works, bites => 30 + bites / 5 % 3 * 3)
+  pass_days(edit works, 45)
+  expect works.tower.lean < -2 * degree and works.verdict() == :leaning
+}
+
+test "the same haste in sand leaves it nearly upright" {
+  var works = Works(:meadow)
+  drill_until_upright(edit works, _ => 14)
+  pass_days(edit works, 45)
+  expect works.tower.lean.abs() < degree
+}
+
+test "a fallen tower takes no more orders, and its record ends" {
+  var works = Works(:marsh)
+  pass_days(edit works, 60)
+  expect works.verdict() == :fallen and works.day() < 60
+  works.obey(:add_weight)
+  works.obey(:bite(under_edge(:left)))
+  expect works.tower.weights == 0 and works.drill.orders.is_empty()
+}
+
+fn all_grains(ground: Ground) -> List<Grain> {
+  buried = ground.cells.filter_map(cell => if cell is :grain(grain) { grain } else { none })
+  (buried + ground.spoil).sorted_by(grain => grain.id)
+}
+
+test "whatever a player does, each grain is still there, once" (
+  plot: Plot,
+  commands: List<Command>,
+) {
+  var works = Works(plot)
+  grains = all_grains(works.ground)
+  for command in commands {
+    works.obey(command)
+    pass_days(edit works, 1)
+  }
+
+  expect all_grains(works.ground) == grains and works.ground.starting_count == grains.size
+}
