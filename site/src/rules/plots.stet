@@ -29,7 +29,7 @@ fn Plot.cell_at(self, spot: Spot, slab: Footing) -> Cell {
 }
 
 // The soil fills a basin in the rock. `x` is measured from the tower, and depths from the lawn.
-fn bedrock_depth(x: F32) -> F32 {
+pub fn bedrock_depth(x: F32) -> F32 {
   (42 + noise(vec2(x * 0.09, 3)) * 3.5) * (1 - (x / F32(grid.middle)).powi(6))
 }
 

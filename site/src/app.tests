@@ -1,0 +1,21 @@
+import test_tabs { open_tab, wait }
+import ./looking { color_at, draw_frames, is_clay, is_grass, is_rock, is_sand, is_sky, open_game }
+
+with test_tabs
+
+test "the first screen shows the sky, the lawn, and sand and clay in a basin of rock" {
+  set_time_limit(120s)
+  tab = open_game()
+  draw_frames(tab)
+  expect is_sky(color_at(tab, 60.0, -70.0))
+  expect is_grass(color_at(tab, 120.0, -2.0))
+  expect is_sand(color_at(tab, 50.5, 6.5))
+  expect is_clay(color_at(tab, 50.5, 23.5))
+  expect is_rock(color_at(tab, 110.0, 20.0))
+}
+
+test "without a GPU, the page says what it needs" {
+  tab = open_tab("/")
+  wait(1s)
+  expect tab.is_visible("This page needs a browser with WebGPU.")
+}

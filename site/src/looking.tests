@@ -1,0 +1,38 @@
+// Helpers for the tests that open the page and look at its pictures.
+import test_tabs { BrowserTab, TestColor, css, open_blank_tab, wait }
+
+// In a window of this size, a grain is two pixels wide. Nothing is drawn until a test looks, since
+// the GPU is slow.
+pub fn open_game() -> BrowserTab {
+  tab = open_blank_tab()
+  tab.add_gpu()
+  tab.resize(800, 424)
+  tab.visit("/")
+  tab.set_frame_rate(5)
+  tab.set_gpu_drawing(false)
+  tab
+}
+
+pub fn draw_frames(tab: BrowserTab) {
+  tab.set_gpu_drawing(true)
+  wait(410ms)
+  tab.set_gpu_drawing(false)
+}
+
+// The pixel for a place that's given in grains, from the middle of the lawn.
+pub fn pixel_for(x: F64, y: F64) -> (F64, F64) { (400.0 + x * 2.0, 293.84 + y * 2.0) }
+
+pub fn color_at(tab: BrowserTab, x: F64, y: F64) -> TestColor {
+  (across, down) = pixel_for(x, y)
+  tab.color_at(css("#world"), across, down)
+}
+
+pub fn is_sky(c: TestColor) -> Bool { c.b > 180 and c.b > c.r + 30 }
+
+pub fn is_grass(c: TestColor) -> Bool { c.g > c.r + 15 and c.g > c.b + 40 }
+
+pub fn is_sand(c: TestColor) -> Bool { c.r > 160 and c.g > c.r * 7 / 10 and c.r > c.b + 50 }
+
+pub fn is_clay(c: TestColor) -> Bool { 100 < c.r < 210 and c.g < c.r * 6 / 10 and c.b < c.g }
+
+pub fn is_rock(c: TestColor) -> Bool { c.r < c.b < 110 }

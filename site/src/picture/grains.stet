@@ -1,0 +1,86 @@
+// The grains. Each one is drawn once, and slides to its new cell whenever the ground moves it.
+import gpu
+import graphics { Fragment, RenderPass }
+import shading { Quad, Rgb, Rgba, Vec2, exp, noise, random, rgb, sin, smoothstep, srgb, vec2 }
+import ../rules/grid
+import ../rules/ground { Grain, Ground }
+import ./season { Season }
+import ./view { View }
+
+// A grain as it's drawn. It left `from` for `to` at the time `moved_at`.
+data Speck { from: Vec2, to: Vec2, moved_at: F32 = -99, radii: Vec2, color: Rgb, is_turf: Bool }
+
+// `slots` gives the place in `specks` for each grain's id. The GPU's copy is only replaced when a
+// grain has moved.
+pub type Grains { specks: List<Speck>, slots: List<Int>, on_gpu: gpu.Buffer<Speck> }
+
+pub fn Grains.new(ground: Ground) -> Grains {
+  var specks = List<Speck>(), slots = List.filled(grid.cell_count, 0)
+  for index, cell in ground.cells {
+    :grain(grain) = cell else continue
+    slots[grain.id] = specks.size
+    specks.push(speck_for(grain, place_in_cell(grain, index)))
+  }
+
+  Grains { on_gpu: gpu.Buffer.of(specks), specks, slots }
+}
+
+// Grains sit a little off center, which hides the grid.
+fn place_in_cell(grain: Grain, index: Int) -> Vec2 {
+  jitter = vec2(random(grain.id * 4), random(grain.id * 4 + 1)) - 0.5
+  view.center_of(grid.spot_of(index)) + jitter * (if grain.soil == :sand { 0.42 } else { 0.2 })
+}
+
+// A grain keeps the shade of the layer that it began in, so the layers bend as the ground moves.
+fn speck_for(grain: Grain, place: Vec2) -> Speck {
+  home = view.center_of(grid.spot_of(grain.id))
+  (luck, size) = (random(grain.id * 4 + 2), random(grain.id * 4 + 3))
+  layer = home.y + noise(vec2(home.x * 0.04, 2)) * 5
+  band = 0.5 + 0.5 * sin(layer * 1.15 + sin(layer * 0.4) * 2)
+  (color, radii) = match grain.soil {
+    :sand => (dark_sand.mix(pale_sand, luck * 0.7 + band * 0.3), vec2(0.56, 0.56) + size * 0.14)
+    :clay => (dark_clay.mix(pale_clay, luck * 0.45 + band * 0.55), vec2(0.82, 0.62) + size * 0.06)
+  }
+
+  Speck { from: place, to: place, radii, color, is_turf: home.y < 1 + size * 1.1 }
+}
+
+const dark_sand = srgb(0xd09c50)
+const pale_sand = srgb(0xfbe2a0)
+const dark_clay = srgb(0x8c4034)
+const pale_clay = srgb(0xbc6848)
+
+pub fn Grains.follow(edit self, ground: Ground, time: F32) {
+  var has_changed = false
+  for index, cell in ground.cells {
+    :grain(grain) = cell else continue
+    place = place_in_cell(grain, index)
+    edit speck = @specks[@slots[grain.id]]
+    if speck.to == place { continue }
+    speck = Speck { ..speck, from: speck.place(time), to: place, moved_at: time }
+    has_changed = true
+  }
+
+  if has_changed { @on_gpu = gpu.Buffer.of(@specks) }
+}
+
+fn Speck.place(self, time: F32) -> Vec2 { @from.mix(@to, smoothstep(0, 0.3, time - @moved_at)) }
+
+pub fn Grains.draw(self, edit pass: RenderPass, view: View, season: Season, time: F32) {
+  pass.draw_quads(
+    @on_gpu,
+    :alpha,
+    speck => Quad.square(speck.place(time), 0.9 + view.pixel),
+    (pixel, speck) => speck.color_at(pixel, view, season, time),
+  )
+}
+
+// A grain glints for a moment after it moves, which shows the path by which a cavity closed.
+fn Speck.color_at(self, pixel: Fragment, view: View, season: Season, time: F32) -> Rgba {
+  offset = (pixel.position_2d() - @place(time)) / @radii
+  own = if @is_turf { season.grass * season.light(@color.g) } else { @color }
+  roundness = 1 - (offset.x * 0.4 + offset.y) * (if @radii.x > 0.8 { 0.13 } else { 0.24 })
+  glint = rgb(1, 0.9, 0.65) * (exp((@moved_at - time) * 1.3) * 0.5)
+  shade = 0.62 + 0.45 * exp(-max(@to.y, 0) / 26)
+  (own * (roundness * shade) + glint).with_alpha(view.cover((offset.length() - 1) * @radii.y))
+}
