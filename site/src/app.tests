@@ -1,9 +1,11 @@
 import test_tabs { open_tab, wait }
-import ./looking { color_at, draw_frames, is_clay, is_grass, is_rock, is_sand, is_sky, open_game }
+import ./looking {
+  color_at, draw_frames, is_clay, is_grass, is_marble, is_rock, is_sand, is_sky, open_game,
+}
 
 with test_tabs
 
-test "the first screen shows the sky, the lawn, and sand and clay in a basin of rock" {
+test "the first screen shows the tower leaning over sand and clay in a basin of rock" {
   set_time_limit(120s)
   tab = open_game()
   draw_frames(tab)
@@ -12,6 +14,10 @@ test "the first screen shows the sky, the lawn, and sand and clay in a basin of 
   expect is_sand(color_at(tab, 50.5, 6.5))
   expect is_clay(color_at(tab, 50.5, 23.5))
   expect is_rock(color_at(tab, 110.0, 20.0))
+
+  // The tower's fifth cornice is 87 grains up. Leaning by 5°, it spans from about -15 to 30.
+  expect is_marble(color_at(tab, -2.4, -82.1))
+  expect is_sky(color_at(tab, -19.0, -83.5)) and not is_sky(color_at(tab, 25.0, -79.7))
 }
 
 test "without a GPU, the page says what it needs" {

@@ -36,3 +36,5 @@ pub fn is_sand(c: TestColor) -> Bool { c.r > 160 and c.g > c.r * 7 / 10 and c.r 
 pub fn is_clay(c: TestColor) -> Bool { 100 < c.r < 210 and c.g < c.r * 6 / 10 and c.b < c.g }
 
 pub fn is_rock(c: TestColor) -> Bool { c.r < c.b < 110 }
+
+pub fn is_marble(c: TestColor) -> Bool { c.r > 150 and 0 <= c.r - c.b < 45 }

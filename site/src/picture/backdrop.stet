@@ -1,7 +1,5 @@
 // Everything behind the grains: the sky, the hills, the lawn and the rock.
-import shading {
-  Rgb, Vec2, exp, floor, noise, random, rgb, saturate, sin, smoothstep, srgb, vec2, white,
-}
+import shading { Rgb, Vec2, exp, floor, noise, rgb, saturate, sin, smoothstep, srgb, vec2, white }
 import ../rules/plots
 import ./season { Season }
 import ./view { View }
@@ -100,7 +98,4 @@ fn rock(at: Vec2) -> Rgb {
 }
 
 // Two numbers from 0 to 1, which are always the same for one cell of a lattice.
-fn scatter(cell: Vec2) -> Vec2 {
-  seed = cell.x.to_int_clamped(-9999, 9999) * 2 + cell.y.to_int_clamped(-9999, 9999) * 40_002
-  vec2(random(seed), random(seed + 1))
-}
+fn scatter(cell: Vec2) -> Vec2 { vec2(noise(cell), noise(cell + vec2(517, 311))) }

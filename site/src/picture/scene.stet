@@ -6,7 +6,9 @@ import ../rules/calendar { ticks_per_day }
 import ../rules/works { Works }
 import ./backdrop
 import ./grains { Grains }
+import ./masonry
 import ./season { Season }
+import ./stance { Stance }
 import ./view { View }
 
 // `time` is in days. It goes on after a fall, when the works' own clock has stopped.
@@ -30,5 +32,6 @@ pub fn Scene.draw(self, works: Works, canvas: HTMLCanvasElement) {
     pass.camera = view.camera
     pass.fill(pixel => backdrop.color_at(pixel.position_2d(), view, season, time))
     @grains.draw(edit pass, view, season, time)
+    masonry.draw(edit pass, masonry.blocks(Stance.of(works.tower)), works.plot, view, season)
   })
 }
