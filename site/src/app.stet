@@ -2,8 +2,11 @@
 import browser
 import gpu
 import graphics
+import shading { vec2 }
 import ./game
+import ./picture/rig { Rig }
 import ./picture/scene { Scene }
+import ./picture/view { View }
 
 var screen: HTMLCanvasElement? = none
 var has_gpu: Bool? = none
@@ -34,10 +37,16 @@ task play {
     days = min(now - last_frame, 250.0) / 1000.0
     last_frame = now
     game.pass(days)
-    scene.follow(game.works, days)
+    scene.follow(game.works, days, game.tick_part)
     graphics.resize_to_display(canvas)
     scene.draw(game.works, canvas)
   }
+}
+
+fn point(event: PointerEvent) {
+  size = vec2(F32(max(event.width, 1.0)), F32(max(event.height, 1.0)))
+  shown = View.whole(size, Rig.of(game.works.drill, game.tick_part).side)
+  game.point_at(shown.spot_at(vec2(F32(event.x), F32(event.y)) / size))
 }
 
 view Page() {
@@ -47,6 +56,14 @@ view Page() {
       role="img"
       aria-label="A leaning tower, and a cutaway of the sand and clay beneath it."
       on.mount={@screen = element}
+      on.pointerdown={
+        point(event)
+        if event.button == 0 { game.press() }
+      }
+      on.pointermove={point(event)}
+      on.pointerup={game.release()}
+      on.pointercancel={game.release()}
+      on.pointerleave={game.point_at(none)}
     ></canvas>
     if @has_gpu == false { <p role="alert">"This page needs a browser with WebGPU."</p> }
   </main>

@@ -1,6 +1,7 @@
 import test_tabs { open_tab, wait }
 import ./looking {
-  color_at, draw_frames, is_clay, is_grass, is_marble, is_rock, is_sand, is_sky, open_game,
+  color_at, draw_frames, is_clay, is_grass, is_marble, is_metal, is_rock, is_sand, is_sky,
+  is_yellow, open_game, tap_at,
 }
 
 with test_tabs
@@ -18,6 +19,22 @@ test "the first screen shows the tower leaning over sand and clay in a basin of 
   // The tower's fifth cornice is 87 grains up. Leaning by 5°, it spans from about -15 to 30.
   expect is_marble(color_at(tab, -2.4, -82.1))
   expect is_sky(color_at(tab, -19.0, -83.5)) and not is_sky(color_at(tab, 25.0, -79.7))
+}
+
+test "a tap sends the rig to that side, and slides the auger in as far as the tap" {
+  set_time_limit(120s)
+  tab = open_game()
+  draw_frames(tab)
+  expect is_yellow(color_at(tab, -67.0, -5.0)) and is_clay(color_at(tab, 20.5, 24.5))
+
+  tap_at(tab, 20.5, 24.5)
+  wait(2500ms)
+  draw_frames(tab)
+  expect is_yellow(color_at(tab, 67.0, -5.0)) and is_grass(color_at(tab, -67.0, -5.0))
+
+  // The auger runs from its pivot at (58, -7), and stops at the tap.
+  expect is_metal(color_at(tab, 39.25, 8.75)) and is_metal(color_at(tab, 20.7, 24.3))
+  expect is_clay(color_at(tab, 17.5, 27.0))
 }
 
 test "without a GPU, the page says what it needs" {

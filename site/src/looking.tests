@@ -22,6 +22,17 @@ pub fn draw_frames(tab: BrowserTab) {
 // The pixel for a place that's given in grains, from the middle of the lawn.
 pub fn pixel_for(x: F64, y: F64) -> (F64, F64) { (400.0 + x * 2.0, 293.84 + y * 2.0) }
 
+pub fn point_at(tab: BrowserTab, x: F64, y: F64) {
+  (across, down) = pixel_for(x, y)
+  tab.point_at(css("#world"), across, down)
+}
+
+pub fn tap_at(tab: BrowserTab, x: F64, y: F64) {
+  point_at(tab, x, y)
+  tab.pointer_down()
+  tab.pointer_up()
+}
+
 pub fn color_at(tab: BrowserTab, x: F64, y: F64) -> TestColor {
   (across, down) = pixel_for(x, y)
   tab.color_at(css("#world"), across, down)
@@ -38,3 +49,7 @@ pub fn is_clay(c: TestColor) -> Bool { 100 < c.r < 210 and c.g < c.r * 6 / 10 an
 pub fn is_rock(c: TestColor) -> Bool { c.r < c.b < 110 }
 
 pub fn is_marble(c: TestColor) -> Bool { c.r > 150 and 0 <= c.r - c.b < 45 }
+
+pub fn is_yellow(c: TestColor) -> Bool { c.r > 200 and c.g > 140 and c.b < 70 }
+
+pub fn is_metal(c: TestColor) -> Bool { c.r <= c.b + 10 and c.g <= c.b }

@@ -1,17 +1,31 @@
 // The part of the world that a canvas shows. Places in the picture are measured in grains from the
 // middle of the lawn, with y running down.
-import shading { Camera2d, Vec2, smoothstep, vec2 }
+import shading { Camera2d, Vec2, floor, smoothstep, vec2 }
 import ../rules/footing
 import ../rules/grid { Spot }
 
 // `pixel` is the size of one of the canvas's pixels.
 pub data View { camera: Camera2d, pixel: F32 }
 
-// Shows the whole tower and its ground, in a canvas of this many pixels.
-pub fn View.whole(canvas: Vec2) -> View {
-  pixel = max(212 / canvas.y, 170 / canvas.x)
+// Shows the whole tower and its ground, in a canvas of this many pixels. A narrow one hasn't room
+// for both sides, so it looks toward the rig's, which is from -1 to 1.
+pub fn View.whole(canvas: Vec2, rig_side: F32) -> View {
+  pixel = max(212 / canvas.y, 166 / canvas.x)
   size = canvas * pixel
-  View { camera: Camera2d { top_left: vec2(size.x * -0.5, 46 - size.y * 0.91), size }, pixel }
+  middle = max(110 - size.x / 2, 0) * rig_side
+  top_left = vec2(middle - size.x / 2, 46 - size.y * 0.91)
+  View { camera: Camera2d { top_left, size }, pixel }
+}
+
+// The cell at a point of the canvas, which runs from (0, 0) to (1, 1). Below the lawn that's the
+// nearest cell, and above it there's none.
+pub fn View.spot_at(self, uv: Vec2) -> Spot? {
+  at = (@camera.top_left + uv * @camera.size).map(floor)
+  if at.y < 0 { return none }
+  grid.spot_at(
+    (at.x + F32(grid.middle)).to_int_clamped(0, grid.columns - 1),
+    (at.y + F32(grid.lawn_row)).to_int_clamped(0, grid.rows - 1),
+  )
 }
 
 // How much of a pixel a shape covers, given the distance to its edge, which is negative inside it.
