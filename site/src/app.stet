@@ -38,6 +38,7 @@ task play {
     last_frame = now
     game.pass(days)
     scene.follow(game.works, days, game.tick_part)
+    scene.pointed_at = game.pointed_at
     graphics.resize_to_display(canvas)
     scene.draw(game.works, canvas)
   }

@@ -1,7 +1,7 @@
 import test_tabs { open_tab, wait }
 import ./looking {
-  color_at, draw_frames, is_clay, is_grass, is_marble, is_metal, is_rock, is_sand, is_sky,
-  is_yellow, open_game, tap_at,
+  color_at, draw_frames, is_clay, is_dark, is_white, point_at, is_grass, is_marble, is_metal,
+  is_rock, is_sand, is_sky, is_yellow, open_game, tap_at,
 }
 
 with test_tabs
@@ -35,6 +35,28 @@ test "a tap sends the rig to that side, and slides the auger in as far as the ta
   // The auger runs from its pivot at (58, -7), and stops at the tap.
   expect is_metal(color_at(tab, 39.25, 8.75)) and is_metal(color_at(tab, 20.7, 24.3))
   expect is_clay(color_at(tab, 17.5, 27.0))
+}
+
+test "a bite of clay goes to the first bucket, and leaves a cavity that closes weeks later" {
+  set_time_limit(120s)
+  tab = open_game()
+  point_at(tab, -20.5, 24.5)
+  draw_frames(tab)
+  expect is_white(color_at(tab, -17.3, 24.3)) and is_clay(color_at(tab, -20.5, 24.5))
+  expect is_metal(color_at(tab, -77.0, -5.9))
+
+  tap_at(tab, -20.5, 24.5)
+  point_at(tab, 0.0, -100.0)
+  wait(5s)
+  draw_frames(tab)
+  expect is_dark(color_at(tab, -20.5, 24.5)) and is_clay(color_at(tab, -17.3, 24.3))
+  expect is_clay(color_at(tab, -77.0, -5.9))
+
+  // The grains are put back where they were after the GPU has been lost.
+  tab.lose_gpu()
+  wait(26s)
+  draw_frames(tab)
+  expect is_clay(color_at(tab, -20.5, 24.5)) and is_clay(color_at(tab, -77.0, -5.9))
 }
 
 test "without a GPU, the page says what it needs" {

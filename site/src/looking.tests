@@ -53,3 +53,7 @@ pub fn is_marble(c: TestColor) -> Bool { c.r > 150 and 0 <= c.r - c.b < 45 }
 pub fn is_yellow(c: TestColor) -> Bool { c.r > 200 and c.g > 140 and c.b < 70 }
 
 pub fn is_metal(c: TestColor) -> Bool { c.r <= c.b + 10 and c.g <= c.b }
+
+pub fn is_dark(c: TestColor) -> Bool { max(c.r, max(c.g, c.b)) < 75 }
+
+pub fn is_white(c: TestColor) -> Bool { min(c.r, min(c.g, c.b)) > 190 }

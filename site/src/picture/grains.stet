@@ -1,28 +1,48 @@
 // The grains. Each one is drawn once, and slides to its new cell whenever the ground moves it.
 import gpu
 import graphics { Fragment, RenderPass }
-import shading { Quad, Rgb, Rgba, Vec2, exp, noise, random, rgb, sin, smoothstep, srgb, vec2 }
+import shading {
+  Quad, Rgb, Rgba, Vec2, exp, noise, random, rgb, saturate, sin, smoothstep, srgb, vec2,
+}
 import ../rules/grid
 import ../rules/ground { Grain, Ground }
+import ./rig { Rig }
 import ./season { Season }
 import ./view { View }
 
-// A grain as it's drawn. It left `from` for `to` at the time `moved_at`.
-data Speck { from: Vec2, to: Vec2, moved_at: F32 = -99, radii: Vec2, color: Rgb, is_turf: Bool }
+// A grain as it's drawn. It left `from` for `to` at the time `moved_at`. If it's spoil, `to` is a
+// place on the rig.
+data Speck {
+  from: Vec2,
+  to: Vec2,
+  moved_at: F32 = -99,
+  radii: Vec2,
+  color: Rgb,
+  is_turf: Bool,
+  is_spoil: Bool = false,
+}
 
 // `slots` gives the place in `specks` for each grain's id. The GPU's copy is only replaced when a
 // grain has moved.
-pub type Grains { specks: List<Speck>, slots: List<Int>, on_gpu: gpu.Buffer<Speck> }
+pub type Grains {
+  specks: List<Speck>,
+  slots: List<Int>,
+  on_gpu: gpu.Buffer<Speck>,
+  pub readonly cavities: List<Vec2> = [],
+}
 
 pub fn Grains.new(ground: Ground) -> Grains {
   var specks = List<Speck>(), slots = List.filled(grid.cell_count, 0)
-  for index, cell in ground.cells {
-    :grain(grain) = cell else continue
+  buried = ground.cells.filter_map(cell => if cell is :grain(grain) { grain } else { none })
+  for grain in buried + ground.spoil {
     slots[grain.id] = specks.size
-    specks.push(speck_for(grain, place_in_cell(grain, index)))
+    specks.push(speck_for(grain))
   }
 
-  Grains { on_gpu: gpu.Buffer.of(specks), specks, slots }
+  // Any grain that has already left its first cell did so long ago.
+  var grains = Grains { on_gpu: gpu.Buffer.of(specks), specks, slots }
+  grains.follow(ground, -99)
+  grains
 }
 
 // Grains sit a little off center, which hides the grid.
@@ -32,8 +52,8 @@ fn place_in_cell(grain: Grain, index: Int) -> Vec2 {
 }
 
 // A grain keeps the shade of the layer that it began in, so the layers bend as the ground moves.
-fn speck_for(grain: Grain, place: Vec2) -> Speck {
-  home = view.center_of(grid.spot_of(grain.id))
+fn speck_for(grain: Grain) -> Speck {
+  home = place_in_cell(grain, grain.id)
   (luck, size) = (random(grain.id * 4 + 2), random(grain.id * 4 + 3))
   layer = home.y + noise(vec2(home.x * 0.04, 2)) * 5
   band = 0.5 + 0.5 * sin(layer * 1.15 + sin(layer * 0.4) * 2)
@@ -42,7 +62,7 @@ fn speck_for(grain: Grain, place: Vec2) -> Speck {
     :clay => (dark_clay.mix(pale_clay, luck * 0.45 + band * 0.55), vec2(0.82, 0.62) + size * 0.06)
   }
 
-  Speck { from: place, to: place, radii, color, is_turf: home.y < 1 + size * 1.1 }
+  Speck { from: home, to: home, radii, color, is_turf: home.y < 1 + size * 1.1 }
 }
 
 const dark_sand = srgb(0xd09c50)
@@ -52,35 +72,68 @@ const pale_clay = srgb(0xbc6848)
 
 pub fn Grains.follow(edit self, ground: Ground, time: F32) {
   var has_changed = false
+  @cavities.clear()
   for index, cell in ground.cells {
-    :grain(grain) = cell else continue
-    place = place_in_cell(grain, index)
-    edit speck = @specks[@slots[grain.id]]
-    if speck.to == place { continue }
-    speck = Speck { ..speck, from: speck.place(time), to: place, moved_at: time }
-    has_changed = true
+    if cell is :cavity(_) { @cavities.push(view.center_of(grid.spot_of(index))) }
+    if cell is :grain(grain) and @send(grain, place_in_cell(grain, index), time) {
+      has_changed = true
+    }
+  }
+
+  // The grains of one bite set off one after another.
+  for earlier, grain in ground.spoil {
+    if @send(grain, rig.place_in_bucket(earlier), time + F32(earlier % 5) * 0.04) {
+      @specks[@slots[grain.id]].is_spoil = true
+      has_changed = true
+    }
   }
 
   if has_changed { @on_gpu = gpu.Buffer.of(@specks) }
 }
 
-fn Speck.place(self, time: F32) -> Vec2 { @from.mix(@to, smoothstep(0, 0.3, time - @moved_at)) }
+// Returns false if the grain is already there, or on its way.
+fn Grains.send(edit self, grain: Grain, to: Vec2, time: F32) -> Bool {
+  edit speck = @specks[@slots[grain.id]]
+  if speck.to == to { return false }
+  speck = Speck { ..speck, from: speck.place_in_ground(time), to, moved_at: time }
+  true
+}
 
-pub fn Grains.draw(self, edit pass: RenderPass, view: View, season: Season, time: F32) {
+fn Speck.place_in_ground(self, time: F32) -> Vec2 {
+  @from.mix(@to, smoothstep(0, 0.3, time - @moved_at))
+}
+
+// Spoil rides up the auger, and is then tossed into its bucket.
+fn Speck.place(self, machine: Rig, time: F32) -> Vec2 {
+  if not @is_spoil { return @place_in_ground(time) }
+  (climb, toss) = (saturate((time - @moved_at) / 0.45), saturate((time - @moved_at - 0.45) / 0.7))
+  arc = vec2(0, toss * (toss - 1) * 70)
+  @from.mix(machine.place(rig.pivot.mix(@to, toss) + arc), climb)
+}
+
+pub fn Grains.draw(
+  self,
+  edit pass: RenderPass,
+  machine: Rig,
+  view: View,
+  season: Season,
+  time: F32,
+) {
   pass.draw_quads(
     @on_gpu,
     :alpha,
-    speck => Quad.square(speck.place(time), 0.9 + view.pixel),
+    speck => Quad.square(speck.place(machine, time), 0.9 + view.pixel),
     (pixel, speck) => speck.color_at(pixel, view, season, time),
   )
 }
 
 // A grain glints for a moment after it moves, which shows the path by which a cavity closed.
 fn Speck.color_at(self, pixel: Fragment, view: View, season: Season, time: F32) -> Rgba {
-  offset = (pixel.position_2d() - @place(time)) / @radii
-  own = if @is_turf { season.grass * season.light(@color.g) } else { @color }
-  roundness = 1 - (offset.x * 0.4 + offset.y) * (if @radii.x > 0.8 { 0.13 } else { 0.24 })
-  glint = rgb(1, 0.9, 0.65) * (exp((@moved_at - time) * 1.3) * 0.5)
+  radii = if @is_spoil { vec2(0.55, 0.55) } else { @radii }
+  offset = (pixel.uv * 2 - 1) * (0.9 + view.pixel) / radii
+  own = if @is_turf and not @is_spoil { season.grass * season.light(@color.g) } else { @color }
+  roundness = 1 - (offset.x * 0.4 + offset.y) * 0.22
+  glint = rgb(1, 0.9, 0.65) * (exp(min(@moved_at - time, 0) * 1.3) * 0.5)
   shade = 0.62 + 0.45 * exp(-max(@to.y, 0) / 26)
-  (own * (roundness * shade) + glint).with_alpha(view.cover((offset.length() - 1) * @radii.y))
+  (own * (roundness * shade) + glint).with_alpha(view.cover((offset.length() - 1) * radii.y))
 }

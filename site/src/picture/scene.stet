@@ -3,9 +3,11 @@ import browser
 import graphics { Frame, RenderPass }
 import shading { black, vec2 }
 import ../rules/calendar { ticks_per_day }
+import ../rules/grid { Spot }
 import ../rules/works { Works }
 import ./backdrop
 import ./grains { Grains }
+import ./marks
 import ./masonry
 import ./rig { Rig }
 import ./season { Season }
@@ -15,7 +17,13 @@ import ./view { View }
 
 // `time` is in days. It goes on after a fall, when the works' own clock has stopped.
 // `grains_tick` is the tick at which the grains were last brought up to date.
-pub type Scene { time: F64, grains: Grains, grains_tick: Int = 0, rig: Rig }
+pub type Scene {
+  time: F64,
+  grains: Grains,
+  grains_tick: Int = 0,
+  rig: Rig,
+  pub pointed_at: Spot? = none,
+}
 
 pub fn Scene.new(works: Works) -> Scene {
   Scene {
@@ -45,8 +53,8 @@ fn Scene.draw_view(self, edit pass: RenderPass, works: Works, view: View) {
   pass.camera = view.camera
   pass.fill(pixel => backdrop.color_at(pixel.position_2d(), view, season, time))
   @behind_grains(season).draw(edit pass, view)
-  @grains.draw(edit pass, view, season, time)
-  @over_grains().draw(edit pass, view)
+  @grains.draw(edit pass, @rig, view, season, time)
+  @over_grains(works).draw(edit pass, view)
   masonry.draw(edit pass, masonry.blocks(Stance.of(works.tower)), works.plot, view, season)
 }
 
@@ -56,8 +64,10 @@ fn Scene.behind_grains(self, season: Season) -> Sketch {
   sketch
 }
 
-fn Scene.over_grains(self) -> Sketch {
+fn Scene.over_grains(self, works: Works) -> Sketch {
   var sketch = Sketch()
+  marks.sketch_cavities(edit sketch, @grains.cavities, F32(@time))
+  marks.sketch_aims(edit sketch, works, @pointed_at, F32(@time))
   @rig.sketch_auger(edit sketch, F32(@time))
   sketch
 }
