@@ -4,6 +4,7 @@ import gpu
 import graphics
 import shading { vec2 }
 import ./game
+import ./panels/readings { Readings }
 import ./picture/rig { Rig }
 import ./picture/scene { Scene }
 import ./picture/view { View }
@@ -51,7 +52,7 @@ fn point(event: PointerEvent) {
 }
 
 view Page() {
-  <main>
+  <main class="light">
     <canvas
       id="world"
       role="img"
@@ -66,6 +67,12 @@ view Page() {
       on.pointercancel={game.release()}
       on.pointerleave={game.point_at(none)}
     ></canvas>
-    if @has_gpu == false { <p role="alert">"This page needs a browser with WebGPU."</p> }
+    <section class="panel logbook">
+      <h1>"Ease the Tower Back"</h1>
+      <Readings/>
+    </section>
+    if @has_gpu == false {
+      <p role="alert" class="panel no-gpu">"This page needs a browser with WebGPU."</p>
+    }
   </main>
 }

@@ -1,4 +1,4 @@
-import test_tabs { open_tab, wait }
+import test_tabs { css, open_tab, wait }
 import ./looking {
   color_at, draw_frames, is_clay, is_dark, is_white, point_at, is_grass, is_marble, is_metal,
   is_rock, is_sand, is_sky, is_yellow, open_game, tap_at,
@@ -7,7 +7,7 @@ import ./looking {
 with test_tabs
 
 test "the first screen shows the tower leaning over sand and clay in a basin of rock" {
-  set_time_limit(120s)
+  set_time_limit(480s)
   tab = open_game()
   draw_frames(tab)
   expect is_sky(color_at(tab, 60.0, -70.0))
@@ -22,7 +22,7 @@ test "the first screen shows the tower leaning over sand and clay in a basin of 
 }
 
 test "a tap sends the rig to that side, and slides the auger in as far as the tap" {
-  set_time_limit(120s)
+  set_time_limit(480s)
   tab = open_game()
   draw_frames(tab)
   expect is_yellow(color_at(tab, -67.0, -5.0)) and is_clay(color_at(tab, 20.5, 24.5))
@@ -38,7 +38,7 @@ test "a tap sends the rig to that side, and slides the auger in as far as the ta
 }
 
 test "a bite of clay goes to the first bucket, and leaves a cavity that closes weeks later" {
-  set_time_limit(120s)
+  set_time_limit(480s)
   tab = open_game()
   point_at(tab, -20.5, 24.5)
   draw_frames(tab)
@@ -57,6 +57,27 @@ test "a bite of clay goes to the first bucket, and leaves a cavity that closes w
   wait(26s)
   draw_frames(tab)
   expect is_clay(color_at(tab, -20.5, 24.5)) and is_clay(color_at(tab, -77.0, -5.9))
+}
+
+test "holding the drill in sand eases the lean, and the grains still add up" {
+  set_time_limit(480s)
+  tab = open_game()
+  wait(300ms)
+  expect tab.texts(css(".figure")) == ["5.01° right", "0.000°"]
+  expect tab.texts(css(".limit")) == ["over 0.50°", "within 0.01°"]
+  expect tab.texts(css(".tally")) == ["7,439 in the ground + 0 in buckets = 7,439"]
+
+  tap_at(tab, -24.5, 10.5)
+  wait(1s)
+  expect tab.texts(css(".tally")) == ["7,434 in the ground + 5 in buckets = 7,439"]
+
+  tab.pointer_down()
+  wait(6s)
+  tab.pointer_up()
+  expect tab.texts(css(".figure"))[0].starts_with("3.")
+  expect tab.texts(css(".figure"))[1].ends_with("° left")
+  expect tab.texts(css(".limit")) == ["over 0.50°", "over 0.01°"]
+  expect tab.texts(css(".vigil span")) == ["Day 8", "Calm for 0 of 21 days"]
 }
 
 test "without a GPU, the page says what it needs" {

@@ -1,0 +1,84 @@
+// The figures and the advice that the page shows.
+import ../rules/calendar { ticks_per_day }
+import ../rules/footing { degree }
+import ../rules/ground { Cell, Ground }
+import ../rules/plots { Plot }
+import ../rules/watch { lean_limit }
+import ../rules/works { Works }
+
+// An angle is rounded away from zero, so one that's over a limit never reads as if it were on it.
+pub fn degrees(angle: Int, places: Int) -> Text {
+  scale = 10.pow(places)
+  steps = (angle.abs() * scale).ceil_div(degree)
+  "{steps / scale}.{(steps % scale).zero_pad(places)}°"
+}
+
+pub table way(angle: Int) -> Str {
+  ..0  => "left"
+  0    => ""
+  else => "right"
+}
+
+// The grains are counted afresh, so the sum would show any that had gone missing.
+pub fn tally(soil: Ground) -> Text {
+  (buried, spoil) = (soil.cells.count(Cell.is_grain), soil.spoil.size)
+  "{buried.with_commas()} in the ground + {spoil} in buckets = {(buried + spoil).with_commas()}"
+}
+
+pub fn days_watched(job: Works) -> Int {
+  min(job.watch.calm_ticks / ticks_per_day, watch.watch_days)
+}
+
+pub fn advice(job: Works) -> Text {
+  match job.verdict() {
+    :fallen => "The tower has fallen. It stood for {job.day().with_noun("day", "days")}."
+    :safe => "Declared safe! It took {job.ground.spoil.size.with_noun("grain", "grains")}."
+    :leaning => if job.tower.lean.abs() <= lean_limit {
+      while_upright(job)
+    } else {
+      while_leaning(job)
+    }
+  }
+}
+
+fn while_upright(job: Works) -> Text {
+  if job.tower.weights != 0 {
+    return "It's upright. Lift the weights off, so that it stands by itself."
+  }
+
+  if days_watched(job) < 3 {
+    return "It's upright for now. Wait, and see whether the ground has finished."
+  }
+
+  "Hands off. It has to keep still for {watch.watch_days} days."
+}
+
+fn while_leaning(job: Works) -> Text {
+  (tower, high_side) = (job.tower, job.tower.high_side().name)
+  if not job.ground.has_room_for_spoil() {
+    return "The buckets are full, so the drill can take no more."
+  }
+
+  if tower.weights * tower.lean > 0 { return "The weights are on the low side now. Lift them off!" }
+  if tower.lean.abs() > 7 * degree and tower.can_add_weight() {
+    return "It will fall at 8°. Add weights to buy time!"
+  }
+
+  if job.ground.spoil.is_empty() { return introduction(job.plot) }
+  if job.ground.cells.any(is_cavity_in_clay) {
+    return "Cavities are still open in the clay. The tower will move when they close."
+  }
+
+  if tower.lean * job.plot.lean < 0 { return "Too far! The high side is on the {high_side} now." }
+  "Take small bites from under the {high_side} side, and watch the pendulum."
+}
+
+fn is_cavity_in_clay(cell: Cell) -> Bool {
+  cell is :cavity(cavity) and cavity.left_by.soil == :clay
+}
+
+table introduction(plot: Plot) -> Str {
+  :meadow => "Press the ground under the high side to take a bite. Yellow sand settles at once, and red clay takes weeks."
+  :harbor => "This one leans left, on clay. There's one small pocket of sand under its high side."
+  :marsh  => "Deep, soft clay, and it's moving fast. Add weights first, and then count your bites."
+}
