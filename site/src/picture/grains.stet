@@ -1,8 +1,9 @@
 // The grains. Each one is drawn once, and slides to its new cell whenever the ground moves it.
 import gpu
-import graphics { Fragment, RenderPass }
+import graphics { RenderPass }
+import math { tau }
 import shading {
-  Quad, Rgb, Rgba, Vec2, exp, noise, random, rgb, saturate, sin, smoothstep, srgb, vec2,
+  Rgb, Rgba, Vec2, direction, exp, noise, random, rgb, saturate, sin, smoothstep, srgb, vec2,
 }
 import ../rules/grid
 import ../rules/ground { Grain, Ground }
@@ -119,21 +120,39 @@ pub fn Grains.draw(
   season: Season,
   time: F32,
 ) {
-  pass.draw_quads(
-    @on_gpu,
+  // One long run of triangles is much quicker than thousands of quads on a GPU that's emulated.
+  pass.draw(
+    :triangles,
+    @on_gpu.size * 3,
+    1,
     :alpha,
-    speck => Quad.square(speck.place(machine, time), 0.9 + view.pixel),
-    (pixel, speck) => speck.color_at(pixel, view, season, time),
+    (number, _) => {
+      speck = @on_gpu.items()[number / 3]
+      offset = direction(F32(number % 3) * F32(tau) / 3) * (1.8 + view.pixel * 2)
+      at = speck.place(machine, time) + offset
+      (view.camera.project(at), speck.corner(offset, season, time))
+    },
+    (_, corner, _) => corner.color_at(view),
   )
 }
 
+// `offset` is measured from the grain's center.
+data Corner { offset: Vec2, radii: Vec2, color: Rgb }
+
 // A grain glints for a moment after it moves, which shows the path by which a cavity closed.
-fn Speck.color_at(self, pixel: Fragment, view: View, season: Season, time: F32) -> Rgba {
-  radii = if @is_spoil { vec2(0.55, 0.55) } else { @radii }
-  offset = (pixel.uv * 2 - 1) * (0.9 + view.pixel) / radii
+fn Speck.corner(self, offset: Vec2, season: Season, time: F32) -> Corner {
   own = if @is_turf and not @is_spoil { season.grass * season.light(@color.g) } else { @color }
-  roundness = 1 - (offset.x * 0.4 + offset.y) * 0.22
-  glint = rgb(1, 0.9, 0.65) * (exp(min(@moved_at - time, 0) * 1.3) * 0.5)
   shade = 0.62 + 0.45 * exp(-max(@to.y, 0) / 26)
-  (own * (roundness * shade) + glint).with_alpha(view.cover((offset.length() - 1) * radii.y))
+  glint = rgb(1, 0.9, 0.65) * (exp(min(@moved_at - time, 0) * 1.3) * 0.5)
+  Corner {
+    offset,
+    radii: if @is_spoil { vec2(0.55, 0.55) } else { @radii },
+    color: own * shade + glint,
+  }
+}
+
+fn Corner.color_at(self, view: View) -> Rgba {
+  on_grain = @offset / @radii
+  roundness = 1 - (on_grain.x * 0.4 + on_grain.y) * 0.22
+  (@color * roundness).with_alpha(view.cover((on_grain.length() - 1) * @radii.y))
 }
