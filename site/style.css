@@ -44,3 +44,26 @@ main {
 .verdict-safe { color: var(--good); }
 .verdict-fallen { color: var(--bad); }
 .tally { font-size: 0.8em; font-variant-numeric: tabular-nums; }
+.logbook .segmented { display: flex; }
+.logbook button { flex: 1; min-height: 2.1em; padding: 0 0.5em; font-size: 0.95em; }
+
+/* The tools */
+.toolbar { bottom: 0.9em; left: 50%; translate: -50% 0; display: flex; gap: 0.2em; padding: 0.3em; }
+.toolbar button {
+  min-height: 2.5em;
+  padding: 0 0.8em;
+  border: 0;
+  border-radius: 0.55em;
+  box-shadow: none;
+  background: none;
+  color: inherit;
+  font-size: 1em;
+  white-space: nowrap;
+}
+.toolbar button:hover:enabled { background: #33261c14; }
+.toolbar button:is([aria-pressed="true"], .urged):enabled { background: var(--primary); color: white; }
+
+.help { font-size: 15px; background: var(--paper); }
+.help h2 { font-family: var(--serif); }
+.help ul { padding-left: 1.2em; }
+.help .shortcuts { margin-block: 1em; }

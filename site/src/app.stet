@@ -4,6 +4,7 @@ import gpu
 import graphics
 import shading { vec2 }
 import ./game
+import ./panels/controls { PlotPicker, Toolbar }
 import ./panels/readings { Readings }
 import ./picture/rig { Rig }
 import ./picture/scene { Scene }
@@ -28,6 +29,7 @@ task find_gpu {
 // The scene is lost with the GPU, but the game isn't, so the scene is made again from the game.
 task play {
   run while @has_gpu == true and @screen is some(canvas)
+  restart on game.attempt
 
   var scene = Scene(game.works)
   var last_frame = await Window.next_frame()
@@ -35,7 +37,8 @@ task play {
     now = await Window.next_frame()
 
     // A hidden tab gets no frames, so the gap is limited.
-    days = min(now - last_frame, 250.0) / 1000.0
+    seconds = min(now - last_frame, 250.0) / 1000.0
+    days = if controls.shows_help { 0.0 } else { seconds * game.days_per_second }
     last_frame = now
     game.pass(days)
     scene.follow(game.works, days, game.tick_part)
@@ -52,7 +55,7 @@ fn point(event: PointerEvent) {
 }
 
 view Page() {
-  <main class="light">
+  <main class="light" on.keydown={controls.press_key(event)}>
     <canvas
       id="world"
       role="img"
@@ -69,8 +72,10 @@ view Page() {
     ></canvas>
     <section class="panel logbook">
       <h1>"Ease the Tower Back"</h1>
+      <PlotPicker/>
       <Readings/>
     </section>
+    <Toolbar/>
     if @has_gpu == false {
       <p role="alert" class="panel no-gpu">"This page needs a browser with WebGPU."</p>
     }

@@ -1,7 +1,7 @@
 import test_tabs { css, open_tab, wait }
 import ./looking {
   color_at, draw_frames, is_clay, is_dark, is_white, point_at, is_grass, is_marble, is_metal,
-  is_rock, is_sand, is_sky, is_yellow, open_game, tap_at,
+  is_red, is_rock, is_sand, is_sky, is_yellow, open_game, tap_at,
 }
 
 with test_tabs
@@ -78,6 +78,44 @@ test "holding the drill in sand eases the lean, and the grains still add up" {
   expect tab.texts(css(".figure"))[1].ends_with("° left")
   expect tab.texts(css(".limit")) == ["over 0.50°", "over 0.01°"]
   expect tab.texts(css(".vigil span")) == ["Day 8", "Calm for 0 of 21 days"]
+}
+
+test "weights are stacked on the high side, whichever tower it is" {
+  set_time_limit(480s)
+  tab = open_game()
+  expect tab.is_disabled("Lift weight")
+  tab.click("Harbor")
+  for _ in 0..6 { tab.click("Add weight") }
+  expect tab.is_disabled("Add weight")
+  tab.press("l")
+  wait(2s)
+  draw_frames(tab)
+  expect tab.texts(css(".figure"))[0].ends_with("° left")
+
+  // These are the fifth weight, the place for a sixth, and the flag.
+  expect is_metal(color_at(tab, 26.2, -21.0)) and color_at(tab, 26.2, -21.0).b < 160
+  expect color_at(tab, 25.9, -24.0).r > 130
+  expect is_red(color_at(tab, -10.8, -135.2))
+}
+
+test "the keys aim and bite, Hurry speeds up the days, and the help stops them" {
+  set_time_limit(480s)
+  tab = open_game()
+  for _ in 0..5 { tab.press("down") }
+  tab.press("b")
+  wait(1500ms)
+  expect tab.has_text(css(".advice"), "Cavities are still open in the clay.")
+
+  tab.click("Hurry")
+  wait(2s)
+  expect tab.is_visible("Day 10")
+  tab.click("Help")
+  wait(2s)
+  expect tab.is_visible("How to play") and tab.is_visible("Day 10")
+
+  tab.click("Back to the tower")
+  tab.click("Start again")
+  expect tab.is_visible("Day 1") and tab.has_text(css(".tally"), "+ 0 in buckets")
 }
 
 test "without a GPU, the page says what it needs" {

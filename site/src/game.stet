@@ -1,9 +1,16 @@
 // The state of the game, and everything that changes it.
 import ./rules/calendar { ticks_per_day }
 import ./rules/grid { Spot }
-import ./rules/works { Works }
+import ./rules/plots { Plot }
+import ./rules/works { Command, Works }
 
 pub var works = Works(:meadow)
+
+// This counts the fresh starts, each of which settles a little differently.
+pub var attempt = 1
+
+pub var is_hurrying = false
+pub live days_per_second = if @is_hurrying { 4.0 } else { 1.0 }
 
 // The part of a tick that has passed since the last whole one.
 pub var tick_part = 0.0
@@ -12,24 +19,38 @@ pub var tick_part = 0.0
 pub var pointed_at: Spot? = none
 var is_holding = false
 
+pub fn start(plot: Plot) {
+  @attempt += 1
+  @works = Works(plot, seed: @attempt)
+  (@is_hurrying, @pointed_at) = (false, none)
+}
+
+pub fn toggle_hurry() { @is_hurrying = not @is_hurrying }
+
+pub fn command(order: Command) { @works.obey(order) }
+
 pub fn pass(days: F64) {
   @tick_part += days * F64(ticks_per_day)
   while @tick_part >= 1.0 {
     @tick_part -= 1.0
-    if @is_holding and @works.drill.is_ready() { bite() }
+    if @is_holding and @pointed_at is not none and @works.drill.is_ready() { bite() }
     @works.step()
   }
 }
 
 pub fn point_at(spot: Spot?) { @pointed_at = spot }
 
-pub fn bite() {
-  if @pointed_at is some(spot) { @works.obey(:bite(spot)) }
+// The keys start from the drill's last aim.
+pub fn nudge_aim(across: Int, down: Int) {
+  from = @works.aim_for(@pointed_at else @works.drill.aim) else return
+  if grid.spot_at(from.column + across, from.row + down) is some(spot) { @pointed_at = spot }
 }
+
+pub fn bite() { command(:bite(@pointed_at else @works.drill.aim)) }
 
 pub fn press() {
   @is_holding = true
-  bite()
+  if @pointed_at is not none { bite() }
 }
 
 pub fn release() { @is_holding = false }

@@ -57,3 +57,5 @@ pub fn is_metal(c: TestColor) -> Bool { c.r <= c.b + 10 and c.g <= c.b }
 pub fn is_dark(c: TestColor) -> Bool { max(c.r, max(c.g, c.b)) < 75 }
 
 pub fn is_white(c: TestColor) -> Bool { min(c.r, min(c.g, c.b)) > 190 }
+
+pub fn is_red(c: TestColor) -> Bool { c.r > 170 and c.g < 100 and c.b < 100 }

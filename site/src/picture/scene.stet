@@ -1,11 +1,12 @@
 // The whole picture, from far to near. It follows the works, and never changes them.
 import browser
 import graphics { Frame, RenderPass }
-import shading { black, vec2 }
+import shading { black, clamp, sin, srgb, vec2 }
 import ../rules/calendar { ticks_per_day }
 import ../rules/grid { Spot }
 import ../rules/works { Works }
 import ./backdrop
+import ./fittings
 import ./grains { Grains }
 import ./marks
 import ./masonry
@@ -15,6 +16,9 @@ import ./sketch { Sketch }
 import ./stance { Stance }
 import ./view { View }
 
+const red_flag = srgb(0xe03828)
+const green_flag = srgb(0x28c060)
+
 // `time` is in days. It goes on after a fall, when the works' own clock has stopped.
 // `grains_tick` is the tick at which the grains were last brought up to date.
 pub type Scene {
@@ -22,6 +26,7 @@ pub type Scene {
   grains: Grains,
   grains_tick: Int = 0,
   rig: Rig,
+  weights: F32,
   pub pointed_at: Spot? = none,
 }
 
@@ -30,12 +35,14 @@ pub fn Scene.new(works: Works) -> Scene {
     time: F64(works.now()) / F64(ticks_per_day),
     grains: Grains(works.ground),
     rig: Rig.of(works.drill, 0.0),
+    weights: F32(works.tower.weights),
   }
 }
 
 pub fn Scene.follow(edit self, works: Works, days: F64, tick_part: F64) {
   @time += days
   @rig = Rig.of(works.drill, tick_part)
+  @weights += clamp(F32(works.tower.weights) - @weights, F32(days * -4), F32(days * 4))
   if replace(edit @grains_tick, works.now()) != works.now() {
     @grains.follow(works.ground, F32(@time))
   }
@@ -56,6 +63,7 @@ fn Scene.draw_view(self, edit pass: RenderPass, works: Works, view: View) {
   @grains.draw(edit pass, @rig, view, season, time)
   @over_grains(works).draw(edit pass, view)
   masonry.draw(edit pass, masonry.blocks(Stance.of(works.tower)), works.plot, view, season)
+  @on_tower(works, season).draw(edit pass, view)
 }
 
 fn Scene.behind_grains(self, season: Season) -> Sketch {
@@ -69,5 +77,15 @@ fn Scene.over_grains(self, works: Works) -> Sketch {
   marks.sketch_cavities(edit sketch, @grains.cavities, F32(@time))
   marks.sketch_aims(edit sketch, works, @pointed_at, F32(@time))
   @rig.sketch_auger(edit sketch, F32(@time))
+  sketch
+}
+
+// Once the tower is safe, the bell rings and the flag turns green.
+fn Scene.on_tower(self, works: Works, season: Season) -> Sketch {
+  (stance, time, is_safe) = (Stance.of(works.tower), F32(@time), works.verdict() == :safe)
+  var sketch = Sketch(season.light(0.85))
+  fittings.sketch_weights(edit sketch, stance, @weights)
+  fittings.sketch_bell(edit sketch, stance, sin(time * 5) * (if is_safe { 0.45 } else { 0.02 }))
+  fittings.sketch_flag(edit sketch, stance, if is_safe { green_flag } else { red_flag }, time)
   sketch
 }

@@ -1,0 +1,122 @@
+// The buttons, the keys that do the same things, and the help.
+import icons { Icon }
+import widgets/dialog
+import widgets/floating
+import widgets/shortcuts { Command }
+import widgets/tooltips
+import ../game
+import ../rules/plots { Plot }
+
+type Control = add_weight | lift_weight | hurry | restart | help | bite | aim(Int, Int)
+
+const commands: List<Command<Control>> = [
+  Command { id: :aim(-2, 0), label: "Aim left", keys: "left" },
+  Command { id: :aim(2, 0), label: "Aim right", keys: "right" },
+  Command { id: :aim(0, -2), label: "Aim higher", keys: "up" },
+  Command { id: :aim(0, 2), label: "Aim deeper", keys: "down" },
+  Command { id: :bite, label: "Take a bite", keys: "b" },
+  Command { id: :add_weight, label: "Add weight", keys: "w" },
+  Command { id: :lift_weight, label: "Lift weight", keys: "l" },
+  Command { id: :hurry, label: "Hurry", keys: "h" },
+  Command { id: :help, label: "Help", keys: "?" },
+]
+
+var listener = shortcuts.Listener()
+
+// The game waits while this is true.
+pub var shows_help = false
+
+pub fn press_key(event: KeyEvent) {
+  if @listener.press(event, commands) is some(control) { use(control) }
+}
+
+fn use(control: Control) {
+  match control {
+    :add_weight => game.command(:add_weight)
+    :lift_weight => game.command(:lift_weight)
+    :hurry => game.toggle_hurry()
+    :restart => game.start(game.works.plot)
+    :help => @shows_help = true
+    :bite => game.bite()
+    :aim(across, down) => game.nudge_aim(across, down)
+  }
+}
+
+pub view PlotPicker() {
+  <div class="segmented" role="group" aria-label="Tower">
+    for plot in Plot.all {
+      <button aria-pressed={plot == game.works.plot} on.click={game.start(plot)}>
+        {plot.title}
+      </button>
+    }
+  </div>
+}
+
+pub view Toolbar() {
+  live has_fallen = game.works.tower.has_fallen()
+
+  <div class="panel toolbar" role="group" aria-label="Tools">
+    <Tool
+      label="Add weight"
+      icon={icons.weight}
+      data-tip="Lead on the high side slows the creep"
+      disabled={@has_fallen or not game.works.tower.can_add_weight()}
+      on.click={use(:add_weight)}
+    />
+    <Tool
+      label="Lift weight"
+      icon={icons.arrow_up_from_line}
+      data-tip="Take one weight off"
+      disabled={@has_fallen or game.works.tower.weights == 0}
+      on.click={use(:lift_weight)}
+    />
+    <Tool
+      label="Hurry"
+      icon={icons.fast_forward}
+      data-tip="Let the days pass four times as fast"
+      aria-pressed={game.is_hurrying}
+      on.click={use(:hurry)}
+    />
+    <Tool
+      label="Start again"
+      icon={icons.rotate_ccw}
+      data-tip="Put every grain back"
+      class.urged={@has_fallen}
+      on.click={use(:restart)}
+    />
+    <Tool
+      label="Help"
+      icon={icons.circle_question_mark}
+      data-tip="How to play"
+      on.click={use(:help)}
+    />
+  </div>
+  <tooltips.Tooltips placement={floating.Placement { side: :top, align: :center }}/>
+  if @shows_help { <Help/> }
+}
+
+view Tool(label: Str, icon: icons.Drawing, ...button) {
+  <button aria-label={label} ...><Icon name={icon}/><span>{label}</span></button>
+}
+
+view Help() {
+  <dialog.Dialog class="help" aria-label="How to play" on.close={@shows_help = false}>
+    <h2>"How to play"</h2>
+    <ul>
+      <li>
+        "Press the ground under the high side, and the drill takes five grains. Hold to go on biting. A bite near the edge turns the tower most."
+      </li>
+      <li>
+        "The tower only moves as a cavity closes. That takes a day or two in yellow sand, and up to 20 days in red clay."
+      </li>
+      <li>
+        "Past 1° the tower creeps further by itself, and at 8° it falls. Weights slow the creep."
+      </li>
+      <li>
+        "It's declared safe after 21 days within 0.5° of upright, moving no more than 0.01° a day, with no weights and no drilling."
+      </li>
+    </ul>
+    <shortcuts.Sheet commands={commands}/>
+    <button class="primary" on.click={@shows_help = false}>"Back to the tower"</button>
+  </dialog.Dialog>
+}
