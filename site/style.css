@@ -37,8 +37,8 @@ main {
 .figure { font: 600 1.6em/1.15 var(--serif); font-variant-numeric: lining-nums tabular-nums; color: var(--bad); }
 .figure small { font-size: 0.55em; color: inherit; }
 .within .figure, .within .limit { color: var(--good); }
-.vigil { display: grid; grid-template-columns: auto auto; justify-content: space-between; gap: 0.3em; }
-.vigil progress { grid-column: span 2; width: 22.7em; max-width: 100%; height: 0.55em; --primary: var(--good); }
+.vigil { display: grid; grid-template-columns: 1fr auto; gap: 0.3em; }
+.vigil progress { grid-column: span 2; width: 100%; height: 0.55em; --primary: var(--good); }
 .advice { min-height: 4.05em; padding-top: 0.6em; border-top: 1px solid #33261c22; box-sizing: content-box; }
 .verdict-safe, .verdict-fallen { font: 600 1.3em/1.25 var(--serif); min-height: 3.1em; }
 .verdict-safe { color: var(--good); }
@@ -46,6 +46,16 @@ main {
 .tally { font-size: 0.8em; font-variant-numeric: tabular-nums; }
 .logbook .segmented { display: flex; }
 .logbook button { flex: 1; min-height: 2.1em; padding: 0 0.5em; font-size: 0.95em; }
+
+/* The pendulum's trace */
+.recorder { top: 1.1em; right: 1.1em; width: 16.5em; margin: 0; padding: 0.8em; display: grid; gap: 0.3em; }
+.recorder figcaption { margin: 0; font: 600 1.1em/1.2 var(--serif); color: inherit; }
+#trace { width: 100%; height: 22em; border-radius: 0.3em; box-shadow: 0 0 0 1px #33261c22; }
+.axis, .key { display: flex; justify-content: space-between; font-size: 0.8em; color: var(--faint); }
+.key span::before { content: ""; display: inline-block; width: 0.75em; height: 0.75em; margin-right: 0.35em; border-radius: 50%; }
+.key .sand::before { background: #f0b428; }
+.key .clay::before { background: #b04830; }
+.key .lead::before { background: #8c96ac; border-radius: 0; }
 
 /* The tools */
 .toolbar { bottom: 0.9em; left: 50%; translate: -50% 0; display: flex; gap: 0.2em; padding: 0.3em; }

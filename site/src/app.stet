@@ -11,6 +11,7 @@ import ./picture/scene { Scene }
 import ./picture/view { View }
 
 var screen: HTMLCanvasElement? = none
+var paper: HTMLCanvasElement? = none
 var has_gpu: Bool? = none
 
 // A browser may take its GPU away, as after a long sleep, and then have none for a while.
@@ -45,6 +46,10 @@ task play {
     scene.pointed_at = game.pointed_at
     graphics.resize_to_display(canvas)
     scene.draw(game.works, canvas)
+    if @paper is some(sheet) {
+      graphics.resize_to_display(sheet)
+      scene.draw_trace(game.works, sheet)
+    }
   }
 }
 
@@ -75,9 +80,28 @@ view Page() {
       <PlotPicker/>
       <Readings/>
     </section>
+    <Recorder/>
     <Toolbar/>
     if @has_gpu == false {
       <p role="alert" class="panel no-gpu">"This page needs a browser with WebGPU."</p>
     }
   </main>
+}
+
+view Recorder() {
+  <figure class="panel recorder">
+    <figcaption>"The pendulum's trace"</figcaption>
+    <div class="axis"><span>"8° left"</span><span>"upright"</span><span>"8° right"</span></div>
+    <canvas
+      id="trace"
+      role="img"
+      aria-label="The whole history of the lean, with today at the top."
+      on.mount={@paper = element}
+    ></canvas>
+    <div class="key">
+      <span class="sand">"sand"</span>
+      <span class="clay">"clay"</span>
+      <span class="lead">"weights"</span>
+    </div>
+  </figure>
 }

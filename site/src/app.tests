@@ -1,7 +1,7 @@
 import test_tabs { css, open_tab, wait }
 import ./looking {
-  color_at, draw_frames, is_clay, is_dark, is_white, point_at, is_grass, is_marble, is_metal,
-  is_red, is_rock, is_sand, is_sky, is_yellow, open_game, tap_at,
+  color_at, draw_frames, color_on_trace, is_brass, is_clay, is_ink, is_dark, is_white, point_at,
+  is_grass, is_marble, is_metal, is_red, is_rock, is_sand, is_sky, is_yellow, open_game, tap_at,
 }
 
 with test_tabs
@@ -116,6 +116,27 @@ test "the keys aim and bite, Hurry speeds up the days, and the help stops them" 
   tab.click("Back to the tower")
   tab.click("Start again")
   expect tab.is_visible("Day 1") and tab.has_text(css(".tally"), "+ 0 in buckets")
+}
+
+test "the pendulum hangs plumb, and its trace still shows the start long afterward" {
+  set_time_limit(480s)
+  tab = open_game()
+  tab.click("Hurry")
+  wait(2s)
+  tap_at(tab, -24.5, 10.5)
+  wait(1s)
+  tab.click("Add weight")
+  wait(13s)
+  tab.click("Hurry")
+  draw_frames(tab)
+
+  // By day 65 the creep has undone that one bite, and the lean is back at about 5°.
+  lean = tab.texts(css(".figure"))[0].cut_text("°").0.to_float() else panic("no lean is shown")
+  hook_x = 115.0 * (lean / 57.3).sin()
+  expect is_red(color_at(tab, hook_x, -60.0)) and is_brass(color_at(tab, hook_x + 0.5, -15.2))
+  expect is_brass(color_on_trace(tab, lean + 0.2, -0.08))
+  expect is_ink(color_on_trace(tab, 5.0, 0.97)) and is_white(color_on_trace(tab, -5.0, 0.97))
+  expect is_metal(color_on_trace(tab, -7.9, 0.5)) and is_white(color_on_trace(tab, -7.8, 0.95))
 }
 
 test "without a GPU, the page says what it needs" {

@@ -38,6 +38,18 @@ pub fn color_at(tab: BrowserTab, x: F64, y: F64) -> TestColor {
   tab.color_at(css("#world"), across, down)
 }
 
+// The color of the pendulum's paper at a lean in degrees, and at a share of the way from the pen
+// to the paper's far end.
+pub fn color_on_trace(tab: BrowserTab, lean: F64, age: F64) -> TestColor {
+  box = tab.bounding_box(css("#trace"))
+  unit = box.width / 100.0
+  tab.color_at(
+    css("#trace"),
+    (50.0 + lean * 5.6) * unit,
+    24.0 * unit + age * (box.height - 28.0 * unit),
+  )
+}
+
 pub fn is_sky(c: TestColor) -> Bool { c.b > 180 and c.b > c.r + 30 }
 
 pub fn is_grass(c: TestColor) -> Bool { c.g > c.r + 15 and c.g > c.b + 40 }
@@ -59,3 +71,7 @@ pub fn is_dark(c: TestColor) -> Bool { max(c.r, max(c.g, c.b)) < 75 }
 pub fn is_white(c: TestColor) -> Bool { min(c.r, min(c.g, c.b)) > 190 }
 
 pub fn is_red(c: TestColor) -> Bool { c.r > 170 and c.g < 100 and c.b < 100 }
+
+pub fn is_ink(c: TestColor) -> Bool { c.r < 140 and c.b > c.r + 40 }
+
+pub fn is_brass(c: TestColor) -> Bool { c.r > 190 and c.g > 130 and c.r > c.b + 90 }

@@ -10,10 +10,12 @@ import ./fittings
 import ./grains { Grains }
 import ./marks
 import ./masonry
+import ./pendulum { Pendulum }
 import ./rig { Rig }
 import ./season { Season }
 import ./sketch { Sketch }
 import ./stance { Stance }
+import ./trace
 import ./view { View }
 
 const red_flag = srgb(0xe03828)
@@ -27,6 +29,7 @@ pub type Scene {
   grains_tick: Int = 0,
   rig: Rig,
   weights: F32,
+  pendulum: Pendulum,
   pub pointed_at: Spot? = none,
 }
 
@@ -36,6 +39,7 @@ pub fn Scene.new(works: Works) -> Scene {
     grains: Grains(works.ground),
     rig: Rig.of(works.drill, 0.0),
     weights: F32(works.tower.weights),
+    pendulum: Pendulum(Stance.of(works.tower).angle),
   }
 }
 
@@ -43,6 +47,7 @@ pub fn Scene.follow(edit self, works: Works, days: F64, tick_part: F64) {
   @time += days
   @rig = Rig.of(works.drill, tick_part)
   @weights += clamp(F32(works.tower.weights) - @weights, F32(days * -4), F32(days * 4))
+  @pendulum.follow(Stance.of(works.tower).angle, F32(days))
   if replace(edit @grains_tick, works.now()) != works.now() {
     @grains.follow(works.ground, F32(@time))
   }
@@ -52,6 +57,10 @@ pub fn Scene.draw(self, works: Works, canvas: HTMLCanvasElement) {
   frame = Frame.new(canvas)
   view = View.whole(vec2(F32(frame.width), F32(frame.height)), @rig.side)
   frame.render_to_screen(black, (edit pass) => @draw_view(edit pass, works, view))
+}
+
+pub fn Scene.draw_trace(self, works: Works, canvas: HTMLCanvasElement) {
+  trace.draw(canvas, works.watch.readings, @pendulum)
 }
 
 fn Scene.draw_view(self, edit pass: RenderPass, works: Works, view: View) {
@@ -84,6 +93,7 @@ fn Scene.over_grains(self, works: Works) -> Sketch {
 fn Scene.on_tower(self, works: Works, season: Season) -> Sketch {
   (stance, time, is_safe) = (Stance.of(works.tower), F32(@time), works.verdict() == :safe)
   var sketch = Sketch(season.light(0.85))
+  @pendulum.sketch(edit sketch, stance)
   fittings.sketch_weights(edit sketch, stance, @weights)
   fittings.sketch_bell(edit sketch, stance, sin(time * 5) * (if is_safe { 0.45 } else { 0.02 }))
   fittings.sketch_flag(edit sketch, stance, if is_safe { green_flag } else { red_flag }, time)

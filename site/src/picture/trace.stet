@@ -1,0 +1,136 @@
+// The paper under the pendulum's pen. It moves down as the days pass, and once it's full, the whole
+// history is squeezed to fit, so nothing ever runs off the end.
+import browser
+import graphics { Frame }
+import shading { Camera2d, Vec2, srgb, vec2 }
+import ../rules/calendar { ticks_per_day }
+import ../rules/footing { degree }
+import ../rules/tower { falling_lean }
+import ../rules/watch { Reading, lean_limit }
+import ./pendulum { Pendulum }
+import ./sketch { Sketch }
+import ./view { View }
+
+const paper = srgb(0xfffcf2)
+const ruling = srgb(0xe6dcc6)
+const ink = srgb(0x1c3c8c)
+const safe_band = srgb(0xb0e6c0)
+const danger_band = srgb(0xf6bcac)
+const lead = srgb(0x8c96ac)
+const sand = srgb(0xf0b428)
+const clay = srgb(0xb04830)
+
+// The paper is 100 units wide, and the pen touches it at y = 0.
+const units_per_degree: F32 = 5.6
+const room_above_pen: F32 = 24
+const fewest_ticks = 40 * ticks_per_day
+
+// The line is drawn in at most about this many stretches, however long the history is.
+const stretches = 300
+
+// The readings, with the length of paper that each one takes.
+data Chart { readings: [Reading], tick_length: F32 }
+
+pub fn draw(canvas: HTMLCanvasElement, readings: [Reading], bob: Pendulum) {
+  frame = Frame.new(canvas)
+  pixel = 100 / F32(frame.width)
+  size = vec2(100, F32(frame.height) * pixel)
+  view = View { camera: Camera2d { top_left: vec2(-50, -room_above_pen), size }, pixel }
+  length = size.y - room_above_pen - 4
+  chart = Chart { readings, tick_length: length / F32(max(readings.size, fewest_ticks)) }
+
+  var sketch = Sketch()
+  chart.sketch_ruling(edit sketch, size.y)
+  chart.sketch_weights(edit sketch)
+  chart.sketch_line(edit sketch)
+  chart.sketch_bites(edit sketch)
+  pen = vec2(bob.reading / F32(footing.radians(degree)) * units_per_degree, 0)
+  sketch.rod(pen - vec2(0, 12), vec2(pen.x * 0.93, -room_above_pen), 0.45, pendulum.wire)
+  pendulum.sketch_bob(edit sketch, pen, 5)
+  frame.render_to_screen(paper, (edit pass) => {
+    pass.camera = view.camera
+    sketch.draw(edit pass, view)
+  })
+}
+
+fn x_of(lean: Int) -> F32 { F32(lean) / F32(degree) * units_per_degree }
+
+fn Chart.y_of(self, tick: Int) -> F32 { F32(@readings.size - 1 - tick) * @tick_length }
+
+fn Chart.point(self, tick: Int) -> Vec2 { vec2(x_of(@readings[tick].lean), @y_of(tick)) }
+
+// There's a line for every second degree, and for every ten days or a multiple that leaves room.
+fn Chart.sketch_ruling(self, edit sketch: Sketch, height: F32) {
+  middle = height / 2 - room_above_pen
+  sketch.box(vec2(0, middle), vec2(x_of(lean_limit) * 2, height), safe_band)
+  for side in [-1, 1] {
+    sketch.box(
+      vec2(x_of(side * (falling_lean + degree)), middle),
+      vec2(x_of(2 * degree), height),
+      danger_band,
+    )
+    for mark in [2, 4, 6] {
+      sketch.box(vec2(x_of(side * mark * degree), middle), vec2(0.4, height), ruling)
+    }
+  }
+
+  var spacing = 10 * ticks_per_day
+  while spacing * 16 < @readings.size { spacing *= 2 }
+  var tick = 0
+  while tick < @readings.size {
+    sketch.box(vec2(0, @y_of(tick)), vec2(x_of(falling_lean) * 2, 0.4), ruling)
+    tick += spacing
+  }
+}
+
+// A band down the side that the weights were on, as wide as the stack was high.
+fn Chart.sketch_weights(self, edit sketch: Sketch) {
+  var since = 0
+  for tick, reading in @readings {
+    weights = @readings[since].weights
+    if reading.weights == weights and tick < @readings.size - 1 { continue }
+    if weights != 0 {
+      width = F32(weights.abs()) * 1.1
+      x = (x_of(falling_lean) - width / 2) * F32(weights.clamp(-1, 1))
+      (top, bottom) = (@y_of(tick), @y_of(since))
+      sketch.box(vec2(x, (top + bottom) / 2), vec2(width, bottom - top), lead)
+    }
+
+    since = tick
+  }
+}
+
+fn Chart.sketch_line(self, edit sketch: Sketch) {
+  var from = @point(0)
+  for tick in turning_ticks(@readings) {
+    sketch.rod(from, @point(tick), 0.65, ink)
+    from = @point(tick)
+  }
+}
+
+// The first and last readings, and the two extremes of each stretch between them, in order. So a
+// brief swing still shows in a long history.
+fn turning_ticks(readings: [Reading]) -> List<Int> {
+  stride = readings.size.ceil_div(stretches)
+  var ticks: List<Int> = [0], start = 0
+  while start < readings.size {
+    var least = start, most = start
+    for tick in start..min(start + stride, readings.size) {
+      if readings[tick].lean < readings[least].lean { least = tick }
+      if readings[tick].lean > readings[most].lean { most = tick }
+    }
+
+    ticks.extend([min(least, most), max(least, most)])
+    start += stride
+  }
+
+  ticks + [readings.size - 1]
+}
+
+fn Chart.sketch_bites(self, edit sketch: Sketch) {
+  for tick, reading in @readings {
+    soil = reading.bite else continue
+    sketch.disc(@point(tick), 1.75, ink)
+    sketch.disc(@point(tick), 1.35, if soil == :sand { sand } else { clay })
+  }
+}
