@@ -1,7 +1,8 @@
-import test_tabs { css, open_tab, wait }
+import test_tabs { becomes_true, css, open_tab, wait }
 import ./looking {
-  color_at, draw_frames, color_on_trace, is_brass, is_clay, is_ink, is_dark, is_white, point_at,
-  is_grass, is_marble, is_metal, is_red, is_rock, is_sand, is_sky, is_yellow, open_game, tap_at,
+  color_at, draw_frames, color_on_trace, is_brass, is_clay, is_green, is_ink, is_dark, is_white,
+  point_at, is_grass, is_marble, is_metal, is_red, is_rock, is_sand, is_sky, is_yellow, open_game,
+  tap_at,
 }
 
 with test_tabs
@@ -137,6 +138,26 @@ test "the pendulum hangs plumb, and its trace still shows the start long afterwa
   expect is_brass(color_on_trace(tab, lean + 0.2, -0.08))
   expect is_ink(color_on_trace(tab, 5.0, 0.97)) and is_white(color_on_trace(tab, -5.0, 0.97))
   expect is_metal(color_on_trace(tab, -7.9, 0.5)) and is_white(color_on_trace(tab, -7.8, 0.95))
+}
+
+test "the engineer stands the tower up, and it's declared safe" {
+  set_time_limit(480s)
+  tab = open_game()
+  tab.click("Call the engineer")
+  tab.click("Hurry")
+  expect becomes_true(30s, () => tab.has_text(css(".advice"), "Hands off."))
+  expect tab.is_visible("Calm for 3 of 21 days")
+  expect becomes_true(6s, () => tab.has_text(css(".advice"), "Declared safe!"))
+  expect tab.texts(css(".limit")) == ["within 0.50°", "within 0.01°"]
+  expect tab.is_visible("Calm for 21 of 21 days")
+
+  // The flag is green, and straight above the middle of the slab.
+  draw_frames(tab)
+  expect is_green(color_at(tab, 2.0, -134.0))
+
+  tab.click("Add weight")
+  expect tab.attribute("Call the engineer", "aria-pressed") == "false"
+  expect tab.has_text(css(".advice"), "Lift the weights off")
 }
 
 test "without a GPU, the page says what it needs" {

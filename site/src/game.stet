@@ -1,5 +1,6 @@
 // The state of the game, and everything that changes it.
 import ./rules/calendar { ticks_per_day }
+import ./rules/engineer
 import ./rules/grid { Spot }
 import ./rules/plots { Plot }
 import ./rules/works { Command, Works }
@@ -9,6 +10,7 @@ pub var works = Works(:meadow)
 // This counts the fresh starts, each of which settles a little differently.
 pub var attempt = 1
 
+pub var has_engineer = false
 pub var is_hurrying = false
 pub live days_per_second = if @is_hurrying { 4.0 } else { 1.0 }
 
@@ -22,18 +24,25 @@ var is_holding = false
 pub fn start(plot: Plot) {
   @attempt += 1
   @works = Works(plot, seed: @attempt)
-  (@is_hurrying, @pointed_at) = (false, none)
+  (@has_engineer, @is_hurrying, @pointed_at) = (false, false, none)
 }
 
 pub fn toggle_hurry() { @is_hurrying = not @is_hurrying }
 
-pub fn command(order: Command) { @works.obey(order) }
+pub fn toggle_engineer() { @has_engineer = not @has_engineer }
+
+// The engineer stands back as soon as the player does anything.
+pub fn command(order: Command) {
+  @has_engineer = false
+  @works.obey(order)
+}
 
 pub fn pass(days: F64) {
   @tick_part += days * F64(ticks_per_day)
   while @tick_part >= 1.0 {
     @tick_part -= 1.0
     if @is_holding and @pointed_at is not none and @works.drill.is_ready() { bite() }
+    if @has_engineer and engineer.next_command(@works) is some(order) { @works.obey(order) }
     @works.step()
   }
 }

@@ -75,3 +75,5 @@ pub fn is_red(c: TestColor) -> Bool { c.r > 170 and c.g < 100 and c.b < 100 }
 pub fn is_ink(c: TestColor) -> Bool { c.r < 140 and c.b > c.r + 40 }
 
 pub fn is_brass(c: TestColor) -> Bool { c.r > 190 and c.g > 130 and c.r > c.b + 90 }
+
+pub fn is_green(c: TestColor) -> Bool { c.g > 130 and c.g > c.r + 60 and c.g > c.b + 40 }

@@ -7,7 +7,7 @@ import widgets/tooltips
 import ../game
 import ../rules/plots { Plot }
 
-type Control = add_weight | lift_weight | hurry | restart | help | bite | aim(Int, Int)
+type Control = add_weight | lift_weight | engineer | hurry | restart | help | bite | aim(Int, Int)
 
 const commands: List<Command<Control>> = [
   Command { id: :aim(-2, 0), label: "Aim left", keys: "left" },
@@ -17,6 +17,7 @@ const commands: List<Command<Control>> = [
   Command { id: :bite, label: "Take a bite", keys: "b" },
   Command { id: :add_weight, label: "Add weight", keys: "w" },
   Command { id: :lift_weight, label: "Lift weight", keys: "l" },
+  Command { id: :engineer, label: "Call the engineer", keys: "e" },
   Command { id: :hurry, label: "Hurry", keys: "h" },
   Command { id: :help, label: "Help", keys: "?" },
 ]
@@ -34,6 +35,7 @@ fn use(control: Control) {
   match control {
     :add_weight => game.command(:add_weight)
     :lift_weight => game.command(:lift_weight)
+    :engineer => game.toggle_engineer()
     :hurry => game.toggle_hurry()
     :restart => game.start(game.works.plot)
     :help => @shows_help = true
@@ -69,6 +71,14 @@ pub view Toolbar() {
       data-tip="Take one weight off"
       disabled={@has_fallen or game.works.tower.weights == 0}
       on.click={use(:lift_weight)}
+    />
+    <Tool
+      label="Call the engineer"
+      icon={icons.hard_hat}
+      data-tip="Watch a patient hand do the job"
+      aria-pressed={game.has_engineer}
+      disabled={@has_fallen}
+      on.click={use(:engineer)}
     />
     <Tool
       label="Hurry"

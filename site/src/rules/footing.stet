@@ -10,18 +10,20 @@ pub const end_column = grid.middle + half_width
 pub const degree = 1_000_000
 const radian = 57_295_780.0
 
+// The sum of the squares of the columns' offsets, which is how strongly the bed resists turning.
+const spread = F64(half_width * (4 * half_width * half_width - 1)) / 6.0
+
 // The underside of the slab is a straight line. It's at the row `depth` in the middle, and drops by
 // `slope` rows with each column to the right.
 pub data Footing { depth: F64, slope: F64 }
 
 // Each column pushes back like a spring, so the slab settles on the line that fits their tops best.
 pub fn Footing.on(ground: Ground) -> Footing {
-  var total = 0.0, moment = 0.0, spread = 0.0
+  var total = 0.0, moment = 0.0
   for column in first_column..end_column {
     (top, offset) = (F64(ground.top(column)), offset_of(column))
     total += top
     moment += top * offset
-    spread += offset * offset
   }
 
   Footing { depth: total / F64(2 * half_width), slope: moment / spread }
@@ -33,6 +35,11 @@ pub fn Footing.tilted(depth: F64, lean: Int) -> Footing { Footing { depth, slope
 pub fn Footing.lean(self) -> Int { (@slope * radian).to_int_clamped() }
 
 pub fn Footing.underside(self, column: Column) -> F64 { @depth + @slope * offset_of(column) }
+
+// How the lean changes when a column loses one grain.
+pub fn turn_for_one_grain(column: Column) -> Int {
+  if is_beneath(column) { (offset_of(column) / spread * radian).to_int_clamped() } else { 0 }
+}
 
 pub fn is_beneath(column: Int) -> Bool { first_column <= column < end_column }
 

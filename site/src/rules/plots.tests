@@ -20,4 +20,5 @@ test "lowering the high side eases the lean, and lowering the low side worsens i
 
   // One grain at the edge turns the slab by 31.5 / 21,840 radians.
   expect (Footing.on(ground).lean() - before - change).abs() < 100
+  expect (footing.turn_for_one_grain(column) - change).abs() < 100
 }

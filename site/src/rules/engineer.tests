@@ -1,0 +1,39 @@
+import ./plots { Plot }
+
+fn work_until_verdict(edit job: Works) {
+  while job.verdict() == :leaning and job.day() < 150 {
+    if next_command(job) is some(command) { job.obey(command) }
+    job.step()
+  }
+}
+
+test "patience saves every tower, and a tower that's declared safe then stays as it is" {
+  set_time_limit(120s)
+  var job = Works(each(Plot.meadow, Plot.harbor, Plot.marsh), seed: each(1..4))
+  work_until_verdict(edit job)
+  expect job.verdict() == :safe and job.ground.spoil.size < 250
+  expect not job.ground.cells.any(cell => cell is :cavity(_))
+
+  lean = job.tower.lean
+  for _ in 0..60 * ticks_per_day { job.step() }
+  expect job.verdict() == :safe and (job.tower.lean - lean).abs() < degree / 100
+}
+
+test "she brings back a tower that has been tipped the other way" {
+  var job = Works(:meadow)
+  while job.tower.lean > -3 * degree {
+    if job.drill.is_ready() { job.obey(:bite(Spot { column: 80, row: 14 })) }
+    job.step()
+    expect job.day() < 80
+  }
+
+  work_until_verdict(edit job)
+  expect job.verdict() == :safe and job.drill.aim.side() == :right
+}
+
+test "a weight takes the verdict back at once" {
+  var job = Works(:meadow)
+  work_until_verdict(edit job)
+  job.obey(:add_weight)
+  expect job.verdict() == :leaning
+}
