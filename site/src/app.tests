@@ -160,6 +160,25 @@ test "the engineer stands the tower up, and it's declared safe" {
   expect tab.has_text(css(".advice"), "Lift the weights off")
 }
 
+test "left alone, the marsh tower falls in a heap on its low side, and can be put back" {
+  set_time_limit(480s)
+  tab = open_game()
+  tab.click("Marsh")
+  tab.click("Hurry")
+  expect becomes_true(15s, () => tab.has_text(css(".advice"), "The tower has fallen."))
+  expect tab.texts(css(".figure"))[0].starts_with("8.0") and tab.is_disabled("Add weight")
+
+  wait(12s)
+  draw_frames(tab)
+  expect is_sky(color_at(tab, 10.0, -50.0))
+  expect [50.0, 60.0, 70.0, 80.0].count(x => is_grass(color_at(tab, x, -3.0))) <= 1
+  expect is_grass(color_at(tab, -45.0, -3.0))
+
+  tab.click("Start again")
+  draw_frames(tab)
+  expect not is_sky(color_at(tab, 10.0, -50.0)) and is_grass(color_at(tab, 70.0, -3.0))
+}
+
 test "without a GPU, the page says what it needs" {
   tab = open_tab("/")
   wait(1s)

@@ -12,7 +12,9 @@ pub var attempt = 1
 
 pub var has_engineer = false
 pub var is_hurrying = false
-pub live days_per_second = if @is_hurrying { 4.0 } else { 1.0 }
+
+// A fall is always shown at its own pace.
+pub live days_per_second = if @is_hurrying and not @works.tower.has_fallen() { 4.0 } else { 1.0 }
 
 // The part of a tick that has passed since the last whole one.
 pub var tick_part = 0.0

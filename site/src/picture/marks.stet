@@ -20,6 +20,7 @@ pub fn sketch_cavities(edit sketch: Sketch, cavities: [Vec2], time: F32) {
 
 // `pointed_at` is where the player is pointing, if that's at the ground.
 pub fn sketch_aims(edit sketch: Sketch, works: Works, pointed_at: Spot?, time: F32) {
+  if works.tower.has_fallen() { return }
   for order in works.drill.orders { sketch.ring(view.center_of(order), 1.6, 0.35, white) }
 
   if pointed_at is some(wanted) {

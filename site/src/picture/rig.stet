@@ -42,6 +42,11 @@ pub fn Rig.of(machine: Drill, tick_part: F64) -> Rig {
   }
 }
 
+// After a fall the drill's own clock has stopped, so this pulls the auger out in the picture.
+pub fn Rig.withdrawn(self, days: F32) -> Rig {
+  Rig { ..self, length: max(@length - days * 60, parked_length), is_turning: false }
+}
+
 fn side_of(spot: Spot) -> F32 { F32(grid.sign_of(spot.side())) }
 
 // From the pivot to a spot, as the rig faces it.

@@ -1,7 +1,7 @@
 // The whole picture, from far to near. It follows the works, and never changes them.
 import browser
 import graphics { Frame, RenderPass }
-import shading { black, clamp, sin, srgb, vec2 }
+import shading { black, clamp, saturate, sin, srgb, vec2 }
 import ../rules/calendar { ticks_per_day }
 import ../rules/grid { Spot }
 import ../rules/works { Works }
@@ -12,6 +12,7 @@ import ./marks
 import ./masonry
 import ./pendulum { Pendulum }
 import ./rig { Rig }
+import ./ruin { Ruin }
 import ./season { Season }
 import ./sketch { Sketch }
 import ./stance { Stance }
@@ -30,6 +31,7 @@ pub type Scene {
   rig: Rig,
   weights: F32,
   pendulum: Pendulum,
+  ruin: Ruin? = none,
   pub pointed_at: Spot? = none,
 }
 
@@ -45,9 +47,16 @@ pub fn Scene.new(works: Works) -> Scene {
 
 pub fn Scene.follow(edit self, works: Works, days: F64, tick_part: F64) {
   @time += days
-  @rig = Rig.of(works.drill, tick_part)
+  @rig = if works.tower.has_fallen() {
+    @rig.withdrawn(F32(days))
+  } else {
+    Rig.of(works.drill, tick_part)
+  }
+
   @weights += clamp(F32(works.tower.weights) - @weights, F32(days * -4), F32(days * 4))
   @pendulum.follow(Stance.of(works.tower).angle, F32(days))
+  if @ruin is none and works.tower.has_fallen() { @ruin = Ruin(Stance.of(works.tower)) }
+  if edit @ruin is some(ruin) { ruin.follow(F32(days)) }
   if replace(edit @grains_tick, works.now()) != works.now() {
     @grains.follow(works.ground, F32(@time))
   }
@@ -71,7 +80,8 @@ fn Scene.draw_view(self, edit pass: RenderPass, works: Works, view: View) {
   @behind_grains(season).draw(edit pass, view)
   @grains.draw(edit pass, @rig, view, season, time)
   @over_grains(works).draw(edit pass, view)
-  masonry.draw(edit pass, masonry.blocks(Stance.of(works.tower)), works.plot, view, season)
+  blocks = @ruin?.blocks() else masonry.blocks(Stance.of(works.tower))
+  masonry.draw(edit pass, blocks, works.plot, view, season)
   @on_tower(works, season).draw(edit pass, view)
 }
 
@@ -89,13 +99,24 @@ fn Scene.over_grains(self, works: Works) -> Sketch {
   sketch
 }
 
-// Once the tower is safe, the bell rings and the flag turns green.
 fn Scene.on_tower(self, works: Works, season: Season) -> Sketch {
-  (stance, time, is_safe) = (Stance.of(works.tower), F32(@time), works.verdict() == :safe)
   var sketch = Sketch(season.light(0.85))
+  fittings.sketch_weights(edit sketch, Stance.of(works.tower), @weights)
+  if @ruin is some(ruin) {
+    sketch.opacity = saturate((1.6 - ruin.age) * 3)
+    @sketch_ornaments(edit sketch, ruin.tipped(), false)
+    ruin.sketch_dust(edit sketch)
+  } else {
+    @sketch_ornaments(edit sketch, Stance.of(works.tower), works.verdict() == :safe)
+  }
+
+  sketch
+}
+
+// Once the tower is safe, the bell rings and the flag turns green.
+fn Scene.sketch_ornaments(self, edit sketch: Sketch, stance: Stance, is_safe: Bool) {
+  time = F32(@time)
   @pendulum.sketch(edit sketch, stance)
-  fittings.sketch_weights(edit sketch, stance, @weights)
   fittings.sketch_bell(edit sketch, stance, sin(time * 5) * (if is_safe { 0.45 } else { 0.02 }))
   fittings.sketch_flag(edit sketch, stance, if is_safe { green_flag } else { red_flag }, time)
-  sketch
 }
