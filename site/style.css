@@ -38,7 +38,9 @@ main {
 .figure small { font-size: 0.55em; color: inherit; }
 .within .figure, .within .limit { color: var(--good); }
 .vigil { display: grid; grid-template-columns: 1fr auto; gap: 0.3em; }
-.vigil progress { grid-column: span 2; width: 100%; height: 0.55em; --primary: var(--good); }
+.vigil progress { grid-column: span 2; width: 100%; height: 0.55em; }
+.vigil progress::-webkit-progress-value { background: var(--good); }
+.vigil progress::-moz-progress-bar { background: var(--good); }
 .advice { min-height: 4.05em; padding-top: 0.6em; border-top: 1px solid #33261c22; box-sizing: content-box; }
 .verdict-safe, .verdict-fallen { font: 600 1.3em/1.25 var(--serif); min-height: 3.1em; }
 .verdict-safe { color: var(--good); }

@@ -179,6 +179,26 @@ test "left alone, the marsh tower falls in a heap on its low side, and can be pu
   expect not is_sky(color_at(tab, 10.0, -50.0)) and is_grass(color_at(tab, 70.0, -3.0))
 }
 
+test "each plot has its own landmark and season, and the harbor's lamps are lit in winter" {
+  set_time_limit(480s)
+  tab = open_game()
+  draw_frames(tab)
+  dome = color_at(tab, 108.0, -39.0)
+  expect dome.r > dome.b + 50
+
+  tab.click("Harbor")
+  draw_frames(tab)
+  (sea, sunset) = (color_at(tab, -45.0, -11.0), color_at(tab, 45.0, -48.0))
+  expect sea.b > sea.r and sunset.r > sunset.b + 30
+
+  tab.press("e")
+  tab.press("h")
+  wait(25s)
+  draw_frames(tab)
+  (snow, gallery) = (color_at(tab, -45.0, -3.0), color_at(tab, 2.0, -56.0))
+  expect snow.b > 180 and gallery.r > 200 and gallery.r > gallery.b + 80
+}
+
 test "without a GPU, the page says what it needs" {
   tab = open_tab("/")
   wait(1s)

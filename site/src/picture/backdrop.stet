@@ -1,22 +1,48 @@
 // Everything behind the grains: the sky, the hills, the lawn and the rock.
 import shading { Rgb, Vec2, exp, floor, noise, rgb, saturate, sin, smoothstep, srgb, vec2, white }
-import ../rules/plots
+import ../rules/plots { Plot }
 import ./season { Season }
 import ./view { View }
 
 // The far edge of the lawn.
 pub const horizon: F32 = -9
 
+const highest_hill: F32 = -60
+
 const slate = srgb(0x3c4456)
 const packed_earth = srgb(0x4a3020)
 
-pub fn color_at(at: Vec2, view: View, season: Season, time: F32) -> Rgb {
+// `sea` and `pools` are 1 where the plot has them, and otherwise 0.
+pub data Country { sea: F32 = 0, pools: F32 = 0, seed: F32 }
+
+pub table country_of(plot: Plot) -> Country {
+  :meadow => Country { seed: 0 }
+  :harbor => Country { sea: 1, seed: 4.4 }
+  :marsh  => Country { pools: 1, seed: 9.1 }
+}
+
+pub fn color_at(at: Vec2, country: Country, view: View, season: Season, time: F32) -> Rgb {
   if at.y > 0 { return underground(at, view, season) }
   if at.y > horizon { return lawn(at, season) }
 
   var color = sky(at, season, time)
-  for range in 0..3 { color = with_hills(color, at, F32(range), view, season) }
-  color
+  if at.y < highest_hill { return color }
+  for range in 0..3 {
+    color = with_hills(color, at, F32(range), country, view, season)
+  }
+
+  pools = smoothstep(0.5, 0.54, noise(at * vec2(0.035, 0.7))) * view.cover(horizon - 7 - at.y)
+  wetness = country.sea * view.cover(horizon - 15 - at.y) + country.pools * pools
+  color.mix(water(at, season, time), wetness)
+}
+
+// Ripples reflect the sky, and glitter below the sun.
+fn water(at: Vec2, season: Season, time: F32) -> Rgb {
+  ripples = noise(vec2(at.x * 0.2 + time * 0.4, at.y * 1.9))
+    * noise(vec2(at.x * 0.3 - time * 0.5, at.y * 2.3))
+  glitter = smoothstep(0.25, 0.5, ripples) * exp(-((at.x - season.sun.x) / 14).powi(2))
+  season.zenith.mix(season.horizon, 0.08 + ripples * 0.3 + smoothstep(-16, -26, at.y) * 0.2) * 0.85
+    + season.sunlight * (glitter * (1 - season.dusk))
 }
 
 fn sky(at: Vec2, season: Season, time: F32) -> Rgb {
@@ -28,19 +54,18 @@ fn sky(at: Vec2, season: Season, time: F32) -> Rgb {
 
   // A cloud is lit where there's less of it a little way toward the sun.
   cloud = cloud_depth(at, time)
-  sunward = cloud_depth(at + (season.sun - at).normalize_or_zero() * 3, time)
-  lit = (season.horizon * 0.45 + season.zenith * 0.3)
-    + season.sunlight * (saturate(0.5 + (cloud - sunward) * 6) * 0.62)
-  clear.mix(lit, smoothstep(0.54, 0.66, cloud) * 0.9)
+  sunward = cloud_depth(at + (season.sun - at).normalize_or_zero() * 4, time)
+  wisps = noise(vec2(at.x - time * 0.8, at.y * 1.5) * 0.13) * 0.06
+    + noise(vec2(at.x - time, at.y * 1.4) * 0.33) * 0.022
+  lit = (season.horizon * 0.5 + season.zenith * 0.32) + season.sunlight * (
+    smoothstep(-0.09, 0.09, cloud - sunward + wisps * 0.5 - 0.02) * (0.55 - season.dusk * 0.4)
+  )
+  clear.mix(lit, smoothstep(0.6, 0.635, cloud + wisps) * 0.85)
 }
 
 fn cloud_depth(at: Vec2, time: F32) -> F32 {
-  drifted = vec2(at.x - time * 1.1, at.y * 2.6) * 0.017
-  billows = noise(drifted) * 0.56
-    + noise(drifted * 2.3 + 7) * 0.26
-    + noise(drifted * vec2(6.1, 4.3) + time * 0.02) * 0.12
-    + noise(drifted * vec2(15, 9)) * 0.06
-  billows * smoothstep(-5, -60, at.y)
+  drifted = vec2(at.x - time * 1.1, at.y * 3) * 0.016
+  (noise(drifted) * 0.62 + noise(drifted * vec2(2.9, 2) + 7) * 0.28) * smoothstep(-10, -65, at.y)
 }
 
 fn starlight(at: Vec2, time: F32) -> F32 {
@@ -52,12 +77,19 @@ fn starlight(at: Vec2, time: F32) -> F32 {
 }
 
 // The ranges are numbered from the farthest, which is the highest and the haziest.
-fn with_hills(behind: Rgb, at: Vec2, range: F32, view: View, season: Season) -> Rgb {
-  x = at.x * (0.014 + range * 0.004) + range * 13
+fn with_hills(
+  behind: Rgb,
+  at: Vec2,
+  range: F32,
+  country: Country,
+  view: View,
+  season: Season,
+) -> Rgb {
+  x = at.x * (0.014 + range * 0.004) + range * 13 + country.seed
   swell = noise(vec2(x, 1))
     + noise(vec2(x * 3.1, 5)) * (0.36 - range * 0.12)
     + noise(vec2(x * 11, 9)) * (0.07 - range * 0.025)
-  ridge = horizon - (14 - range * 6) - swell * (24 - range * 7.5)
+  ridge = horizon - (14 - range * 6) - swell * (24 - range * 7.5) * (1 - country.pools * 0.45)
   fields = smoothstep(0.4, 0.6, noise(vec2(at.x * 0.05 + range * 9, (at.y - ridge) * 0.45)))
   land = season.grass * season.light(0.3 + fields * 0.1 * range)
   haze = season.horizon.mix(season.zenith, 0.45 - smoothstep(0, 22, at.y - ridge) * 0.35)

@@ -16,6 +16,7 @@ import ./ruin { Ruin }
 import ./season { Season }
 import ./sketch { Sketch }
 import ./stance { Stance }
+import ./town
 import ./trace
 import ./view { View }
 
@@ -75,9 +76,10 @@ pub fn Scene.draw_trace(self, works: Works, canvas: HTMLCanvasElement) {
 fn Scene.draw_view(self, edit pass: RenderPass, works: Works, view: View) {
   time = F32(@time)
   season = Season.after(time, works.plot)
+  country = backdrop.country_of(works.plot)
   pass.camera = view.camera
-  pass.fill(pixel => backdrop.color_at(pixel.position_2d(), view, season, time))
-  @behind_grains(season).draw(edit pass, view)
+  pass.fill(pixel => backdrop.color_at(pixel.position_2d(), country, view, season, time))
+  @behind_grains(works, season).draw(edit pass, view)
   @grains.draw(edit pass, @rig, view, season, time)
   @over_grains(works).draw(edit pass, view)
   blocks = @ruin?.blocks() else masonry.blocks(Stance.of(works.tower))
@@ -85,8 +87,10 @@ fn Scene.draw_view(self, edit pass: RenderPass, works: Works, view: View) {
   @on_tower(works, season).draw(edit pass, view)
 }
 
-fn Scene.behind_grains(self, season: Season) -> Sketch {
+fn Scene.behind_grains(self, works: Works, season: Season) -> Sketch {
   var sketch = Sketch(season.light(0.85))
+  town.sketch(edit sketch, works.plot, season, F32(@time))
+  sketch.light = season.work_light()
   @rig.sketch_body(edit sketch, F32(@time))
   sketch
 }
@@ -100,7 +104,7 @@ fn Scene.over_grains(self, works: Works) -> Sketch {
 }
 
 fn Scene.on_tower(self, works: Works, season: Season) -> Sketch {
-  var sketch = Sketch(season.light(0.85))
+  var sketch = Sketch(season.work_light())
   fittings.sketch_weights(edit sketch, Stance.of(works.tower), @weights)
   if @ruin is some(ruin) {
     sketch.opacity = saturate((1.6 - ruin.age) * 3)

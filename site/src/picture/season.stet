@@ -23,14 +23,14 @@ const spring = Season {
   skylight: srgb(0x9a9cc0),
   grass: srgb(0x86b452),
   leaves: srgb(0xf2a9c0),
-  sun: vec2(-95, -52),
+  sun: vec2(-66, -50),
 }
 
 const summer = Season {
   zenith: srgb(0x2f7fd0),
   horizon: srgb(0xcfeaf2),
   sunlight: srgb(0xfff2d8),
-  skylight: srgb(0x8a9cbc),
+  skylight: srgb(0x9aa4bc),
   grass: srgb(0x6fa83c),
   leaves: srgb(0x5c9638),
   sun: vec2(-62, -124),
@@ -39,8 +39,8 @@ const summer = Season {
 const autumn = Season {
   zenith: srgb(0x4a62a8),
   horizon: srgb(0xffbc70),
-  sunlight: srgb(0xffc488),
-  skylight: srgb(0x8c80a8),
+  sunlight: srgb(0xffcc98),
+  skylight: srgb(0xa094b0),
   grass: srgb(0x9ca040),
   leaves: srgb(0xe87a28),
   sun: vec2(72, -46),
@@ -57,6 +57,8 @@ const winter = Season {
   dusk: 1,
   snow: 1,
 }
+
+const floodlight = srgb(0xfff0dc)
 
 // Each tower's work begins this many seasons after the height of spring.
 table first_season(plot: Plot) -> F32 {
@@ -91,3 +93,6 @@ fn Season.toward(self, next: Season, progress: F32) -> Season {
 
 // The light on a surface, of which `exposure` is how squarely it faces the sun.
 pub fn Season.light(self, exposure: F32) -> Rgb { @skylight + @sunlight * (exposure * 0.85) }
+
+// The works are floodlit at dusk, so that the player can always see them.
+pub fn Season.work_light(self) -> Rgb { @light(0.85).mix(floodlight, @dusk * 0.75) }
