@@ -17,6 +17,9 @@ test "the first screen shows the tower leaning over sand and clay in a basin of 
   expect is_clay(color_at(tab, 50.5, 23.5))
   expect is_rock(color_at(tab, 110.0, 20.0))
 
+  // A visitor in a red coat pretends to hold up the low side.
+  expect is_red(color_at(tab, 41.1, -5.6))
+
   // The tower's fifth cornice is 87 grains up. Leaning by 5°, it spans from about -15 to 30.
   expect is_marble(color_at(tab, -2.4, -82.1))
   expect is_sky(color_at(tab, -19.0, -83.5)) and not is_sky(color_at(tab, 25.0, -79.7))

@@ -5,7 +5,9 @@ import shading { black, clamp, saturate, sin, srgb, vec2 }
 import ../rules/calendar { ticks_per_day }
 import ../rules/grid { Spot }
 import ../rules/works { Works }
+import ./air
 import ./backdrop
+import ./crowd { Crowd }
 import ./fittings
 import ./grains { Grains }
 import ./marks
@@ -33,6 +35,7 @@ pub type Scene {
   weights: F32,
   pendulum: Pendulum,
   ruin: Ruin? = none,
+  crowd: Crowd = Crowd(),
   pub pointed_at: Spot? = none,
 }
 
@@ -56,6 +59,7 @@ pub fn Scene.follow(edit self, works: Works, days: F64, tick_part: F64) {
 
   @weights += clamp(F32(works.tower.weights) - @weights, F32(days * -4), F32(days * 4))
   @pendulum.follow(Stance.of(works.tower).angle, F32(days))
+  @crowd.follow(works, F32(days))
   if @ruin is none and works.tower.has_fallen() { @ruin = Ruin(Stance.of(works.tower)) }
   if edit @ruin is some(ruin) { ruin.follow(F32(days)) }
   if replace(edit @grains_tick, works.now()) != works.now() {
@@ -88,10 +92,16 @@ fn Scene.draw_view(self, edit pass: RenderPass, works: Works, view: View) {
 }
 
 fn Scene.behind_grains(self, works: Works, season: Season) -> Sketch {
-  var sketch = Sketch(season.light(0.85))
-  town.sketch(edit sketch, works.plot, season, F32(@time))
+  (stance, time) = (Stance.of(works.tower), F32(@time))
+  var sketch = Sketch()
+  air.sketch_fireworks(edit sketch, @crowd.joy, time)
+  sketch.light = season.light(0.85)
+  town.sketch(edit sketch, works.plot, season, time)
+  @crowd.sketch_birds(edit sketch, stance.place(vec2(0, -masonry.top)), time)
   sketch.light = season.work_light()
-  @rig.sketch_body(edit sketch, F32(@time))
+  air.sketch_flakes(edit sketch, season, time)
+  @crowd.sketch_people(edit sketch, stance.angle, time)
+  @rig.sketch_body(edit sketch, time)
   sketch
 }
 

@@ -1,9 +1,9 @@
 // The light and the colors of the time of year. Days pass too quickly to show, so the year takes
 // their place: spring is a dawn, summer a noon, autumn a sunset and winter a dusk.
-import shading { Rgb, Vec2, modulo, smoothstep, srgb, vec2 }
+import shading { Rgb, Vec2, mix, modulo, smoothstep, srgb, vec2 }
 import ../rules/plots { Plot }
 
-// `dusk` and `snow` run from 0 to 1.
+// `dusk`, `snow` and `shedding` run from 0 to 1. The last is how much is falling through the air.
 pub data Season {
   zenith: Rgb,
   horizon: Rgb,
@@ -14,6 +14,7 @@ pub data Season {
   sun: Vec2,
   dusk: F32 = 0,
   snow: F32 = 0,
+  shedding: F32 = 0,
 }
 
 const spring = Season {
@@ -24,6 +25,7 @@ const spring = Season {
   grass: srgb(0x86b452),
   leaves: srgb(0xf2a9c0),
   sun: vec2(-66, -50),
+  shedding: 0.25,
 }
 
 const summer = Season {
@@ -43,7 +45,8 @@ const autumn = Season {
   skylight: srgb(0xa094b0),
   grass: srgb(0x9ca040),
   leaves: srgb(0xe87a28),
-  sun: vec2(72, -46),
+  sun: vec2(72, -50),
+  shedding: 0.2,
 }
 
 const winter = Season {
@@ -56,6 +59,7 @@ const winter = Season {
   sun: vec2(110, 14),
   dusk: 1,
   snow: 1,
+  shedding: 1,
 }
 
 const floodlight = srgb(0xfff0dc)
@@ -86,8 +90,9 @@ fn Season.toward(self, next: Season, progress: F32) -> Season {
     grass: @grass.mix(next.grass, t),
     leaves: @leaves.mix(next.leaves, t),
     sun: @sun.mix(next.sun, t),
-    dusk: @dusk + (next.dusk - @dusk) * t,
-    snow: @snow + (next.snow - @snow) * t,
+    dusk: mix(@dusk, next.dusk, t),
+    snow: mix(@snow, next.snow, t),
+    shedding: mix(@shedding, next.shedding, t),
   }
 }
 
