@@ -59,6 +59,19 @@ main {
 .key .clay::before { background: #b04830; }
 .key .lead::before { background: #8c96ac; border-radius: 0; }
 
+#loupe {
+  position: fixed;
+  left: 1.6em;
+  bottom: 1.6em;
+  width: 13em;
+  height: 13em;
+  border-radius: 50%;
+  box-shadow: 0 0 0 0.25em #d8a040, 0 0 0 0.45em #5c3c14, 0 0.5em 2em #000a;
+  pointer-events: none;
+}
+
+@media (max-aspect-ratio: 3/2) { #loupe { display: none; } }
+
 /* The tools */
 .toolbar { bottom: 0.9em; left: 50%; translate: -50% 0; display: flex; gap: 0.2em; padding: 0.3em; }
 .toolbar button {

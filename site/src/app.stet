@@ -12,6 +12,7 @@ import ./picture/view { View }
 
 var screen: HTMLCanvasElement? = none
 var paper: HTMLCanvasElement? = none
+var loupe: HTMLCanvasElement? = none
 var has_gpu: Bool? = none
 
 // A browser may take its GPU away, as after a long sleep, and then have none for a while.
@@ -42,15 +43,20 @@ task play {
     days = if controls.shows_help { 0.0 } else { seconds * game.days_per_second }
     last_frame = now
     game.pass(days)
-    scene.follow(game.works, days, game.tick_part)
     scene.pointed_at = game.pointed_at
-    graphics.resize_to_display(canvas)
-    scene.draw(game.works, canvas)
-    if @paper is some(sheet) {
-      graphics.resize_to_display(sheet)
-      scene.draw_trace(game.works, sheet)
-    }
+    scene.follow(game.works, days, game.tick_part)
+    if fitted(canvas) is some(ready) { scene.draw(game.works, ready) }
+    if fitted(@paper) is some(ready) { scene.draw_trace(game.works, ready) }
+    if fitted(@loupe) is some(ready) { scene.draw_loupe(game.works, ready) }
   }
+}
+
+// Sizes a canvas to the screen. This gives none if the styles have hidden it.
+fn fitted(element: HTMLCanvasElement?) -> HTMLCanvasElement? {
+  canvas = try element
+  if canvas.client_width == 0 { return none }
+  graphics.resize_to_display(canvas)
+  canvas
 }
 
 fn point(event: PointerEvent) {
@@ -81,6 +87,12 @@ view Page() {
       <Readings/>
     </section>
     <Recorder/>
+    <canvas
+      id="loupe"
+      role="img"
+      aria-label="A close view of the grains at the aim."
+      on.mount={@loupe = element}
+    ></canvas>
     <Toolbar/>
     if @has_gpu == false {
       <p role="alert" class="panel no-gpu">"This page needs a browser with WebGPU."</p>

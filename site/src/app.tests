@@ -56,6 +56,10 @@ test "a bite of clay goes to the first bucket, and leaves a cavity that closes w
   expect is_dark(color_at(tab, -20.5, 24.5)) and is_clay(color_at(tab, -17.3, 24.3))
   expect is_clay(color_at(tab, -77.0, -5.9))
 
+  // The loupe is 143 pixels wide, and has the cavity in its middle.
+  expect is_dark(tab.color_at(css("#loupe"), 77.0, 71.5))
+  expect is_clay(tab.color_at(css("#loupe"), 91.0, 71.5))
+
   // The grains are put back where they were after the GPU has been lost.
   tab.lose_gpu()
   wait(26s)

@@ -24,7 +24,10 @@ pub fn sketch_aims(edit sketch: Sketch, works: Works, pointed_at: Spot?, time: F
   for order in works.drill.orders { sketch.ring(view.center_of(order), 1.6, 0.35, white) }
 
   if pointed_at is some(wanted) {
-    if works.aim_for(wanted) is some(aim) { sketch_crosshair(edit sketch, view.center_of(aim)) }
+    // The crosshair would hide the bite, so it goes while the drill is there.
+    if works.aim_for(wanted) is some(aim) and works.drill.tip() != aim {
+      sketch_crosshair(edit sketch, view.center_of(aim))
+    }
   } else if works.ground.spoil.is_empty() and works.drill.is_ready() {
     invite(edit sketch, works, time)
   }

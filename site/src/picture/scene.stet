@@ -1,7 +1,7 @@
 // The whole picture, from far to near. It follows the works, and never changes them.
 import browser
 import graphics { Frame, RenderPass }
-import shading { black, clamp, saturate, sin, srgb, vec2 }
+import shading { Vec2, black, clamp, exp, saturate, sin, srgb, vec2 }
 import ../rules/calendar { ticks_per_day }
 import ../rules/grid { Spot }
 import ../rules/works { Works }
@@ -20,7 +20,7 @@ import ./sketch { Sketch }
 import ./stance { Stance }
 import ./town
 import ./trace
-import ./view { View }
+import ./view { View, center_of }
 
 const red_flag = srgb(0xe03828)
 const green_flag = srgb(0x28c060)
@@ -34,6 +34,7 @@ pub type Scene {
   rig: Rig,
   weights: F32,
   pendulum: Pendulum,
+  loupe_at: Vec2,
   ruin: Ruin? = none,
   crowd: Crowd = Crowd(),
   pub pointed_at: Spot? = none,
@@ -46,6 +47,7 @@ pub fn Scene.new(works: Works) -> Scene {
     rig: Rig.of(works.drill, 0.0),
     weights: F32(works.tower.weights),
     pendulum: Pendulum(Stance.of(works.tower).angle),
+    loupe_at: center_of(works.drill.aim),
   }
 }
 
@@ -59,6 +61,7 @@ pub fn Scene.follow(edit self, works: Works, days: F64, tick_part: F64) {
 
   @weights += clamp(F32(works.tower.weights) - @weights, F32(days * -4), F32(days * 4))
   @pendulum.follow(Stance.of(works.tower).angle, F32(days))
+  @loupe_at = center_of(@focus(works)).mix(@loupe_at, exp(F32(days) * -9))
   @crowd.follow(works, F32(days))
   if @ruin is none and works.tower.has_fallen() { @ruin = Ruin(Stance.of(works.tower)) }
   if edit @ruin is some(ruin) { ruin.follow(F32(days)) }
@@ -67,23 +70,38 @@ pub fn Scene.follow(edit self, works: Works, days: F64, tick_part: F64) {
   }
 }
 
+// The loupe follows the player's aim, or else the drill's.
+fn Scene.focus(self, works: Works) -> Spot {
+  wanted = @pointed_at else return works.drill.aim
+  works.aim_for(wanted) else wanted
+}
+
 pub fn Scene.draw(self, works: Works, canvas: HTMLCanvasElement) {
   frame = Frame.new(canvas)
   view = View.whole(vec2(F32(frame.width), F32(frame.height)), @rig.side)
-  frame.render_to_screen(black, (edit pass) => @draw_view(edit pass, works, view))
+  behind = @behind_grains(works, @season(works))
+  frame.render_to_screen(black, (edit pass) => @draw_view(edit pass, works, view, behind))
+}
+
+// The loupe only looks underground, so it does without the town and its people.
+pub fn Scene.draw_loupe(self, works: Works, canvas: HTMLCanvasElement) {
+  frame = Frame.new(canvas)
+  view = View.close_up(F32(frame.width), @loupe_at)
+  frame.render_to_screen(black, (edit pass) => @draw_view(edit pass, works, view, Sketch()))
 }
 
 pub fn Scene.draw_trace(self, works: Works, canvas: HTMLCanvasElement) {
   trace.draw(canvas, works.watch.readings, @pendulum)
 }
 
-fn Scene.draw_view(self, edit pass: RenderPass, works: Works, view: View) {
-  time = F32(@time)
-  season = Season.after(time, works.plot)
+fn Scene.season(self, works: Works) -> Season { Season.after(F32(@time), works.plot) }
+
+fn Scene.draw_view(self, edit pass: RenderPass, works: Works, view: View, behind: Sketch) {
+  (time, season) = (F32(@time), @season(works))
   country = backdrop.country_of(works.plot)
   pass.camera = view.camera
   pass.fill(pixel => backdrop.color_at(pixel.position_2d(), country, view, season, time))
-  @behind_grains(works, season).draw(edit pass, view)
+  behind.draw(edit pass, view)
   @grains.draw(edit pass, @rig, view, season, time)
   @over_grains(works).draw(edit pass, view)
   blocks = @ruin?.blocks() else masonry.blocks(Stance.of(works.tower))

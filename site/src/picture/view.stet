@@ -17,6 +17,11 @@ pub fn View.whole(canvas: Vec2, rig_side: F32) -> View {
   View { camera: Camera2d { top_left, size }, pixel }
 }
 
+// Shows the few grains around a place, in a square canvas that's this many pixels wide.
+pub fn View.close_up(width: F32, center: Vec2) -> View {
+  View { camera: Camera2d { top_left: center - 11, size: vec2(22, 22) }, pixel: 22 / width }
+}
+
 // The cell at a point of the canvas, which runs from (0, 0) to (1, 1). Below the lawn that's the
 // nearest cell, and above it there's none.
 pub fn View.spot_at(self, uv: Vec2) -> Spot? {
