@@ -42,7 +42,7 @@ main {
 .vigil progress::-webkit-progress-value { background: var(--good); }
 .vigil progress::-moz-progress-bar { background: var(--good); }
 .advice { min-height: 4.05em; padding-top: 0.6em; border-top: 1px solid #33261c22; box-sizing: content-box; }
-.verdict-safe, .verdict-fallen { font: 600 1.3em/1.25 var(--serif); min-height: 3.1em; }
+.verdict-safe, .verdict-fallen { font: 600 1.3em/1.25 var(--serif); min-height: 0; }
 .verdict-safe { color: var(--good); }
 .verdict-fallen { color: var(--bad); }
 .tally { font-size: 0.8em; font-variant-numeric: tabular-nums; }

@@ -162,9 +162,17 @@ test "the engineer stands the tower up, and it's declared safe" {
   draw_frames(tab)
   expect is_green(color_at(tab, 2.0, -134.0))
 
+  expect tab.attribute("Hurry", "aria-pressed") == "false" and tab.is_visible("On to the harbor")
+
+  tab.click("Call the engineer")
   tab.click("Add weight")
   expect tab.attribute("Call the engineer", "aria-pressed") == "false"
   expect tab.has_text(css(".advice"), "Lift the weights off")
+  expect not tab.is_visible("On to the harbor")
+
+  tab.click("Lift weight")
+  tab.click("On to the harbor")
+  expect tab.has_text(css(".advice"), "This one leans left")
 }
 
 test "left alone, the marsh tower falls in a heap on its low side, and can be put back" {
@@ -200,7 +208,9 @@ test "each plot has its own landmark and season, and the harbor's lamps are lit 
 
   tab.press("e")
   tab.press("h")
-  wait(25s)
+  expect becomes_true(25s, () => tab.has_text(css(".advice"), "Declared safe!"))
+  tab.press("h")
+  wait(10s)
   draw_frames(tab)
   (snow, gallery) = (color_at(tab, -45.0, -3.0), color_at(tab, 2.0, -56.0))
   expect snow.b > 180 and gallery.r > 200 and gallery.r > gallery.b + 80

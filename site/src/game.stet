@@ -12,9 +12,7 @@ pub var attempt = 1
 
 pub var has_engineer = false
 pub var is_hurrying = false
-
-// A fall is always shown at its own pace.
-pub live days_per_second = if @is_hurrying and not @works.tower.has_fallen() { 4.0 } else { 1.0 }
+pub live days_per_second = if @is_hurrying { 4.0 } else { 1.0 }
 
 // The part of a tick that has passed since the last whole one.
 pub var tick_part = 0.0
@@ -43,9 +41,19 @@ pub fn pass(days: F64) {
   @tick_part += days * F64(ticks_per_day)
   while @tick_part >= 1.0 {
     @tick_part -= 1.0
-    if @is_holding and @pointed_at is not none and @works.drill.is_ready() { bite() }
-    if @has_engineer and engineer.next_command(@works) is some(order) { @works.obey(order) }
-    @works.step()
+    tick()
+  }
+}
+
+fn tick() {
+  if @is_holding and @pointed_at is not none and @works.drill.is_ready() { bite() }
+  if @has_engineer and engineer.next_command(@works) is some(order) { @works.obey(order) }
+  was_undecided = @works.verdict() == :leaning
+  @works.step()
+
+  // The fall and the fireworks are shown at their own pace.
+  if was_undecided and @works.verdict() != :leaning {
+    (@has_engineer, @is_hurrying) = (false, false)
   }
 }
 

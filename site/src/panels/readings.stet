@@ -1,5 +1,6 @@
 // The card that says how the tower is doing, and what to do next.
 import ../game
+import ../rules/plots { Plot }
 import ../rules/watch { lean_limit, movement_limit, watch_days }
 import ./words
 
@@ -18,6 +19,9 @@ pub view Readings() {
     <progress max={watch_days} value={@days_watched}></progress>
   </label>
   <p role="status" class="advice verdict-{game.works.verdict().name}">{words.advice(game.works)}</p>
+  if game.works.verdict() == :safe and Plot.all.get(Int(game.works.plot) + 1) is some(next) {
+    <button class="primary" on.click={game.start(next)}>"On to the {next.name}"</button>
+  }
   <p class="tally">{words.tally(game.works.ground)}</p>
 }
 
