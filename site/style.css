@@ -89,6 +89,26 @@ main {
 .toolbar button:is([aria-pressed="true"], .urged):enabled { background: var(--primary); color: white; }
 
 .help { font-size: 15px; background: var(--paper); }
-.help h2 { font-family: var(--serif); }
+.help h2 { font-family: var(--serif); outline: none; }
+.help li + li { margin-top: 0.4em; }
 .help ul { padding-left: 1.2em; }
 .help .shortcuts { margin-block: 1em; }
+
+/* In an upright window, the two panels share the top. picture/view.stet leaves room for them. */
+@media (max-aspect-ratio: 9/8) {
+  main { font-size: clamp(11px, min(1.45vh, 3vw), 20px); }
+  .logbook { top: 0.6em; left: 0.6em; width: min(66% - 0.9em, 26em); padding: 0.7em; gap: 0.45em; }
+  .logbook h1 { font-size: 1.2em; }
+  .figure { font-size: 1.35em; }
+  .advice { min-height: 2.7em; padding-top: 0.3em; }
+  .recorder { top: 0.6em; right: 0.6em; width: min(34% - 0.9em, 13em); padding: 0.5em; }
+  .recorder figcaption { font-size: 0.9em; }
+  .axis span:nth-child(2), .key { display: none; }
+  #trace { height: 15em; }
+}
+
+@media (max-width: 620px) {
+  .toolbar { left: 0.6em; right: 0.6em; bottom: 0.6em; translate: none; gap: 0; }
+  .toolbar button { flex: auto; flex-direction: column; gap: 0.2em; height: auto; padding: 0.5em 0.1em; font-size: 0.9em; }
+  .toolbar svg { width: 1.7em; height: 1.7em; }
+}

@@ -216,6 +216,28 @@ test "each plot has its own landmark and season, and the harbor's lamps are lit 
   expect snow.b > 180 and gallery.r > 200 and gallery.r > gallery.b + 80
 }
 
+test "on a phone, the panels fit, the buckets are in view, and a touch lands under the finger" {
+  set_time_limit(480s)
+  tab = open_game()
+  tab.resize(332, 680)
+  wait(1s)
+  for panel in [".logbook", ".recorder", ".toolbar"] {
+    box = tab.bounding_box(css(panel))
+    expect box.x >= 0.0
+      and box.x + box.width <= 332.0
+      and not tab.overflows_horizontally(css(panel))
+  }
+
+  // A grain is still two pixels wide, but the middle of the lawn is now at (220, 527).
+  tab.point_at(css("#world"), 179.0, 576.0)
+  tab.pointer_down()
+  tab.pointer_up()
+  wait(3s)
+  draw_frames(tab)
+  expect is_dark(tab.color_at(css("#world"), 179.0, 576.0))
+  expect is_clay(tab.color_at(css("#world"), 66.0, 515.0))
+}
+
 test "without a GPU, the page says what it needs" {
   tab = open_tab("/")
   wait(1s)

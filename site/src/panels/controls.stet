@@ -111,13 +111,13 @@ view Tool(label: Str, icon: icons.Drawing, ...button) {
 
 view Help() {
   <dialog.Dialog class="help" aria-label="How to play" on.close={@shows_help = false}>
-    <h2>"How to play"</h2>
+    <h2 tabindex="-1" autofocus>"How to play"</h2>
     <ul>
       <li>
         "Press the ground under the high side, and the drill takes five grains. Hold to go on biting. A bite near the edge turns the tower most."
       </li>
       <li>
-        "The tower only moves as a cavity closes. That takes a day or two in yellow sand, and up to 20 days in red clay."
+        "The tower follows only as the cavity closes. That takes a day or two in yellow sand, and up to 20 days in red clay."
       </li>
       <li>
         "Past 1° the tower creeps further by itself, and at 8° it falls. Weights slow the creep."

@@ -10,7 +10,10 @@ pub data View { camera: Camera2d, pixel: F32 }
 // Shows the whole tower and its ground, in a canvas of this many pixels. A narrow one hasn't room
 // for both sides, so it looks toward the rig's, which is from -1 to 1.
 pub fn View.whole(canvas: Vec2, rig_side: F32) -> View {
-  pixel = max(212 / canvas.y, 166 / canvas.x)
+  // In an upright window the panels go above the tower, so it needs more sky. style.css changes
+  // over at the same shape.
+  least_height: F32 = if canvas.x * 8 <= canvas.y * 9 { 310 } else { 212 }
+  pixel = max(least_height / canvas.y, 166 / canvas.x)
   size = canvas * pixel
   middle = max(110 - size.x / 2, 0) * rig_side
   top_left = vec2(middle - size.x / 2, 46 - size.y * 0.91)
