@@ -17,6 +17,9 @@ test "the first screen shows the tower leaning over sand and clay in a basin of 
   expect is_clay(color_at(tab, 50.5, 23.5))
   expect is_rock(color_at(tab, 110.0, 20.0))
 
+  // These are the bell, and the green middle of the pendulum's scale.
+  expect is_brass(color_at(tab, 10.8, -117.4)) and is_green(color_at(tab, 1.5, -10.9))
+
   // A visitor in a red coat pretends to hold up the low side.
   expect is_red(color_at(tab, 41.1, -5.6))
 
@@ -144,6 +147,9 @@ test "the pendulum hangs plumb, and its trace still shows the start long afterwa
   expect is_red(color_at(tab, hook_x, -60.0)) and is_brass(color_at(tab, hook_x + 0.5, -15.2))
   expect is_brass(color_on_trace(tab, lean + 0.2, -0.08))
   expect is_ink(color_on_trace(tab, 5.0, 0.97)) and is_white(color_on_trace(tab, -5.0, 0.97))
+  expect is_sand(color_on_trace(tab, 5.05, 0.865))
+  band = color_on_trace(tab, 0.0, 0.3)
+  expect band.g > band.r + 30
   expect is_metal(color_on_trace(tab, -7.9, 0.5)) and is_white(color_on_trace(tab, -7.8, 0.95))
 }
 

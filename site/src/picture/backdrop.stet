@@ -47,9 +47,10 @@ fn water(at: Vec2, season: Season, time: F32) -> Rgb {
 
 fn sky(at: Vec2, season: Season, time: F32) -> Rgb {
   from_sun = (at - season.sun).length()
-  glow = exp(-from_sun / 38) * 0.32 + exp(-from_sun / 9) * 0.6 + smoothstep(5.6, 5, from_sun)
-  clear = season.zenith.mix(season.horizon, saturate(exp((at.y + 22) / 42)))
-    + season.sunlight * (glow * (1 - season.dusk))
+  glow = exp(-from_sun / 38) * 0.32 + exp(-from_sun / 9) * 0.6 + smoothstep(5.6, 5, from_sun) * 0.6
+  clear = season.zenith
+      .mix(season.horizon, saturate(exp((at.y + 22) / 42)))
+      .mix(season.sunlight * 1.1, glow * (1 - season.dusk))
     + white * (starlight(at, time) * season.dusk)
 
   // A cloud is lit where there's less of it a little way toward the sun.

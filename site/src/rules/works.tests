@@ -61,3 +61,20 @@ test "whatever a player does, each grain is still there, once" (
 
   expect all_grains(works.ground) == grains and works.ground.starting_count == grains.size
 }
+
+test "a player who rocks the tower to and fro fills the buckets, and then can't drill" {
+  set_time_limit(120s)
+  var works = Works(each(Plot.meadow, Plot.harbor)), rng = random.new(each(0..3))
+  grains = all_grains(works.ground)
+  while works.ground.has_room_for_spoil() {
+    column = grid.middle + grid.sign_of(works.tower.high_side()) * rng.below(30)
+    spot = grid.spot_at(column, rng.below(grid.rows)) else panic("off the grid")
+    if works.drill.is_ready() { works.obey(:bite(spot)) }
+    works.step()
+    expect works.verdict() == :leaning
+  }
+
+  pass_days(edit works, 25)
+  expect works.ground.spoil.size == 480 and works.aim_for(under_edge(:left)) is none
+  expect all_grains(works.ground) == grains
+}
