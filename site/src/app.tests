@@ -98,15 +98,17 @@ test "weights are stacked on the high side, whichever tower it is" {
   tab.click("Harbor")
   for _ in 0..6 { tab.click("Add weight") }
   expect tab.is_disabled("Add weight")
-  tab.press("l")
   wait(2s)
   draw_frames(tab)
   expect tab.texts(css(".figure"))[0].ends_with("° left")
-
-  // These are the fifth weight, the place for a sixth, and the flag.
-  expect is_metal(color_at(tab, 26.2, -21.0)) and color_at(tab, 26.2, -21.0).b < 160
-  expect color_at(tab, 25.9, -24.0).r > 130
   expect is_red(color_at(tab, -10.8, -135.2))
+
+  // The sixth weight is seen against the hills, which are orange in the sunset.
+  expect is_metal(color_at(tab, 25.9, -24.7))
+  tab.press("l")
+  wait(1s)
+  draw_frames(tab)
+  expect not is_metal(color_at(tab, 25.9, -24.7))
 }
 
 test "the keys aim and bite, Hurry speeds up the days, and the help stops them" {
