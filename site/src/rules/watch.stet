@@ -52,14 +52,24 @@ pub fn Watch.latest(self) -> Reading { @readings[@readings.size - 1] }
 
 pub fn Watch.movement(self) -> Int { movement_at(@readings, @readings.size - 1) }
 
+// The terms are written out again here, with their figures, so that a slip in a constant or a
+// helper above can't change them too.
+spec fn meets_the_terms(readings: [Reading], k: Int) -> Bool {
+  require 0 <= k < readings.size
+
+  (today, yesterday) = (readings[k], readings[max(k - 20, 0)])
+  -500_000 <= today.lean <= 500_000
+    and -10_000 <= today.lean - yesterday.lean <= 10_000
+    and today.weights == 0
+    and today.bite is none
+}
+
 pub fn Watch.is_safe(self) -> Bool {
   spec end = @readings.size
 
-  claim result
-    == (end >= watch_ticks and (every k in end - watch_ticks..end { is_calm_at(@readings, k) }))
+  claim result == (end >= 420 and (every k in end - 420..end { meets_the_terms(@readings, k) }))
 
-  // The harm would be to call a tower safe that has lately leaned or moved. These figures are
-  // written out, so that a slip in a constant or a helper above can't change them too.
+  // The harm would be to call a tower safe that has lately leaned or moved.
   claim if result {
     end >= 420
       and (every k in end - 420..end { -500_000 <= @readings[k].lean <= 500_000 })

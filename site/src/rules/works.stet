@@ -86,7 +86,8 @@ pub fn Works.step(edit self) {
   // The record gains one reading at each tick, and none is ever changed or dropped.
   claim old @tower.has_fallen() or @watch.readings == old @watch.readings + [@watch.latest()]
   claim old @tower.has_fallen() or @watch.latest().weights == @tower.weights
-  claim (@watch.latest().bite is not none) or @ground.spoil.size == old @ground.spoil.size
+  claim old @tower.has_fallen()
+    or (@watch.latest().bite is none) == (@ground.spoil.size == old @ground.spoil.size)
   claim not old @tower.has_fallen() or identical(self, old self)
 
   if @tower.has_fallen() { return }
