@@ -38,7 +38,11 @@ pub fn Tower.new(ground: Ground, softness: Int) -> Tower {
   Tower { lean: bed.lean(), depth: bed.depth, softness }
 }
 
-pub fn Tower.has_fallen(self) -> Bool { @lean.abs() >= falling_lean }
+pub fn Tower.has_fallen(self) -> Bool {
+  claim result == (@lean <= -8_000_000 or @lean >= 8_000_000)
+
+  @lean.abs() >= falling_lean
+}
 
 pub fn Tower.high_side(self) -> Side {
   if @lean >= 0 { :left } else { :right }

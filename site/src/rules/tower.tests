@@ -17,6 +17,12 @@ fn fall_of(plot: Plot, weights: Int) -> (Int, Int) {
   (now / ticks_per_day, tower.lean)
 }
 
+test "a tower falls at 8° to either side, and not a hair sooner" {
+  side = each(-1, 1)
+  expect Tower { lean: side * 8_000_000, depth: 16.0, softness: 0 }.has_fallen()
+  expect not Tower { lean: side * 7_999_999, depth: 16.0, softness: 0 }.has_fallen()
+}
+
 test "left alone, each tower falls the way that it leans, and soonest on the softest ground" {
   (meadow, harbor, marsh) = (fall_of(:meadow, 0), fall_of(:harbor, 0), fall_of(:marsh, 0))
   expect meadow.0 > harbor.0 > marsh.0 > 25

@@ -22,6 +22,8 @@ pub type Works {
 }
   // The watch judges the tower as it really stands.
   claim @watch.latest().lean == @tower.lean
+  // No game goes on past a lean of 8°, to either side.
+  claim every k in 0..@watch.readings.size - 1 { -8_000_000 < @watch.readings[k].lean < 8_000_000 }
 
 pub fn Works.new(plot: Plot, seed: Int = 1) -> Works {
   ground = plot.ground()
@@ -49,6 +51,7 @@ pub fn Works.day(self) -> Int { @now() / ticks_per_day + 1 }
 pub fn Works.verdict(self) -> Verdict {
   claim (result == :safe) == (@watch.is_safe() and @tower.weights == 0)
   claim result != :safe or -500_000 <= @tower.lean <= 500_000
+  claim (result == :fallen) == (@tower.lean <= -8_000_000 or @tower.lean >= 8_000_000)
 
   if @tower.has_fallen() { return :fallen }
   if @watch.is_safe() and @tower.weights == 0 { :safe } else { :leaning }
@@ -65,6 +68,7 @@ pub type Command = bite(Spot) | add_weight | lift_weight
 
 pub fn Works.obey(edit self, command: Command) {
   claim identical(@ground, old @ground) and identical(@watch, old @watch)
+  claim not old @tower.has_fallen() or identical(self, old self)
 
   if @tower.has_fallen() { return }
   match command {
