@@ -21,19 +21,39 @@ pub fn Cell.is_grain(self) -> Bool { self is :grain(_) }
 // Soil is what can shift: a grain, or a cavity among grains.
 pub fn Cell.is_soil(self) -> Bool { self is :grain(_) | :cavity(_) }
 
-// `spoil` is the grains in the buckets, in the order that they were taken.
+// `spoil` is the grains in the buckets, in the order that they were taken. `first_cells` is the
+// ground as it began, which only the proofs keep.
 pub type Ground {
   pub readonly cells: List<Cell>,
   pub readonly spoil: List<Grain>,
   pub readonly starting_count: Int,
+  pub readonly first_cells: ProofOnly<List<Cell>>,
 } where cells.size == grid.cell_count and spoil.size <= spoil_limit
   claim @cells.count(Cell.is_grain) + @spoil.size == @starting_count
+  claim @starting_count == @first_cells.count(Cell.is_grain)
+  // Each grain that it began with is still there exactly once, as itself, and there are no others.
+  claim every grain: Grain {
+    @cells.count_of(:grain(grain)) + @spoil.count_of(grain) == Int(began_in(@first_cells, grain))
+  }
+
+spec fn began_in(cells: [Cell], grain: Grain) -> Bool {
+  0 <= grain.id < cells.size and cells[grain.id] == :grain(grain)
+}
 
 pub fn Ground.new(take cells: List<Cell>) -> Ground {
   require cells.size == grid.cell_count
-  claim result.cells == cells and result.spoil.is_empty()
+  proved require every index, cell in cells {
+    if cell is :grain(grain) { grain.id == index }
+  }
 
-  Ground { starting_count: cells.count(Cell.is_grain), cells, spoil: [] }
+  claim result.cells == cells and result.first_cells == cells and result.spoil.is_empty()
+
+  Ground {
+    starting_count: cells.count(Cell.is_grain),
+    first_cells: proof_only(cells),
+    cells,
+    spoil: [],
+  }
 }
 
 pub fn Ground.at(self, spot: Spot) -> Cell { @cells[spot.index()] }
@@ -51,7 +71,7 @@ pub fn Ground.top(self, column: Column) -> Int {
 
 // Whether two states of the ground have the same buckets, and count from the same start.
 pub spec fn has_same_books(a: Ground, b: Ground) -> Bool {
-  a.spoil == b.spoil and a.starting_count == b.starting_count
+  a.spoil == b.spoil and a.first_cells == b.first_cells
 }
 
 // Every movement of the ground is made of these exchanges.
@@ -93,7 +113,7 @@ pub fn Ground.bite(edit self, tip: Spot, now: Int) {
 // The buckets have kept what they had, and have gained at most five grains, each of which was at
 // the tip.
 pub spec fn has_only_taken_from(tip: Spot, before: Ground, after: Ground) -> Bool {
-  after.starting_count == before.starting_count
+  after.first_cells == before.first_cells
     and before.spoil.size <= after.spoil.size <= before.spoil.size + 5
     and (every k, grain in before.spoil { after.spoil[k] == grain })
     and (every k in before.spoil.size..after.spoil.size { was_at_tip(after.spoil[k], tip, before) })

@@ -20,6 +20,8 @@ pub type Works {
   pub readonly watch: Watch,
   rng: Rng,
 }
+  // The grains that the ground accounts for are the ones that this plot begins with.
+  claim @ground.first_cells == @plot.ground().cells
   // The watch judges the tower as it really stands.
   claim @watch.latest().lean == @tower.lean
   // No game goes on past a lean of 8°, to either side.
