@@ -4,12 +4,12 @@ import math { pi }
 import random { Rng }
 import ./footing
 import ./grid { Column, Side, Spot }
-import ./ground { Ground, has_same_books }
+import ./ground { Ground, has_only_shifted }
 
 // Each grain along a curved line moves up one place, from under the slab's edge to the lawn beside
 // it, which heaves by one grain. Nothing moves if rock is in the way or the heap is too high.
 pub fn squeeze_out(edit ground: Ground, side: Side, edit rng: Rng) {
-  claim has_same_books(ground, old ground)
+  claim has_only_shifted(old ground, ground)
 
   inlet = column_from_edge(side, -rng.below(12))
   outlet = column_from_edge(side, 2 + rng.below(14))

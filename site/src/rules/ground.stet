@@ -74,9 +74,18 @@ pub spec fn has_same_books(a: Ground, b: Ground) -> Bool {
   a.spoil == b.spoil and a.first_cells == b.first_cells
 }
 
+// How many cells have this very cavity in them, wherever it has moved to.
+pub spec fn Ground.count_of(self, cavity: Cavity) -> Int { @cells.count_of(:cavity(cavity)) }
+
+// Things may have changed places, but no grain was taken, and no cavity opened or closed.
+pub spec fn has_only_shifted(before: Ground, after: Ground) -> Bool {
+  has_same_books(before, after)
+    and (every cavity: Cavity { after.count_of(cavity) == before.count_of(cavity) })
+}
+
 // Every movement of the ground is made of these exchanges.
 pub fn Ground.exchange(edit self, a: Spot, b: Spot) {
-  claim has_same_books(self, old self)
+  claim has_only_shifted(old self, self)
   claim @at(a) == old @at(b) and @at(b) == old @at(a)
 
   @cells.swap(a.index(), b.index())
@@ -102,6 +111,17 @@ pub fn Ground.bite(edit self, tip: Spot, now: Int) {
   }
 
   claim has_only_taken_from(tip, old self, self)
+
+  // Each grain that's taken leaves one cavity, dated now, and no other cavity opens or closes.
+  claim every cavity: Cavity {
+    @count_of(cavity)
+      == (old self).count_of(cavity)
+        + if cavity.opened_at == now {
+          @spoil.count_of(cavity.left_by) - (old @spoil).count_of(cavity.left_by)
+        } else {
+          0
+        }
+  }
 
   @take_grain(tip.column, tip.row, now)
   @take_grain(tip.column - 1, tip.row, now)

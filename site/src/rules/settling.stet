@@ -3,7 +3,7 @@ import random { Rng }
 import ./calendar { ticks_per_day }
 import ./footing { Footing }
 import ./grid { Column, Spot }
-import ./ground { Cavity, Ground, Soil, has_same_books }
+import ./ground { Cavity, Cell, Ground, Soil, has_only_shifted, has_same_books }
 
 // How many ticks a cavity stays open. Each one is a little different.
 pub fn lifetime(cavity: Cavity) -> Int {
@@ -17,8 +17,18 @@ pub fn lifetime(cavity: Cavity) -> Int {
   }
 }
 
+spec fn is_due(cavity: Cavity, now: Int) -> Bool { now - cavity.opened_at >= lifetime(cavity) }
+
+// Every cavity that was due has gone, and every other is still open.
+pub spec fn has_closed_those_due(before: Ground, after: Ground, now: Int) -> Bool {
+  every cavity: Cavity {
+    after.count_of(cavity) == if is_due(cavity, now) { 0 } else { before.count_of(cavity) }
+  }
+}
+
 pub fn settle(edit ground: Ground, now: Int, edit rng: Rng) {
   claim has_same_books(ground, old ground)
+  claim has_closed_those_due(old ground, ground, now)
 
   close_cavities(edit ground, now, edit rng)
   press_bed(edit ground)
@@ -27,21 +37,53 @@ pub fn settle(edit ground: Ground, now: Int, edit rng: Rng) {
 
 fn close_cavities(edit ground: Ground, now: Int, edit rng: Rng) {
   claim has_same_books(ground, old ground)
+  claim has_closed_those_due(old ground, ground, now)
 
   for index in 0..grid.cell_count {
+    invariant every k in 0..index { not holds_one_due(ground.cells[k], now) }
+    invariant every other: Cavity {
+      is_due(other, now) or ground.count_of(other) == (old ground).count_of(other)
+    }
+
     if ground.cells[index] is :cavity(cavity) and now - cavity.opened_at >= lifetime(cavity) {
       close(edit ground, grid.spot_of(index), edit rng)
     }
   }
 }
 
+spec fn holds_one_due(cell: Cell, now: Int) -> Bool {
+  cell is :cavity(cavity) and is_due(cavity, now)
+}
+
 // A grain drops into the cavity, another drops into that grain's place, and so on up to the
 // surface, which sinks by one grain.
 fn close(edit ground: Ground, cavity: Spot, edit rng: Rng) {
+  proved require ground.at(cavity) is :cavity(_)
   claim has_same_books(ground, old ground)
+  claim every other: Cavity {
+    ground.count_of(other)
+      == (old ground).count_of(other) - Int((old ground).at(cavity) == :cavity(other))
+  }
+
+  // Only cells from higher rows move down, so a sweep from the top misses nothing.
+  claim every now: Int {
+    if every k in 0..cavity.index() { not holds_one_due((old ground).cells[k], now) } {
+      every k in 0..=cavity.index() { not holds_one_due(ground.cells[k], now) }
+    }
+  }
 
   var gap = cavity
   while next_to_fall(ground, gap, edit rng) is some(above) {
+    invariant has_only_shifted(old ground, ground)
+    invariant gap.index() <= cavity.index() and ground.at(gap) == (old ground).at(cavity)
+    invariant every now: Int {
+      if every k in 0..cavity.index() { not holds_one_due((old ground).cells[k], now) } {
+        every k in 0..=cavity.index() {
+          k == gap.index() or not holds_one_due(ground.cells[k], now)
+        }
+      }
+    }
+
     ground.exchange(gap, above)
     gap = above
   }
@@ -69,7 +111,7 @@ fn next_to_fall(ground: Ground, gap: Spot, edit rng: Rng) -> Spot? {
 // The slab pushes grains from where its bed stands too high to where it's hollow. Each push to the
 // right is matched by one to the left, so this never changes the lean.
 fn press_bed(edit ground: Ground) {
-  claim has_same_books(ground, old ground)
+  claim has_only_shifted(old ground, ground)
 
   for _ in 0..pushes_per_tick {
     surpluses = surpluses_under_slab(ground)
@@ -99,7 +141,7 @@ fn surpluses_under_slab(ground: Ground) -> List<(F64, Column)> {
 
 // Beside the tower, a grain rolls off any step that's more than one grain high.
 fn slump_banks(edit ground: Ground) {
-  claim has_same_books(ground, old ground)
+  claim has_only_shifted(old ground, ground)
 
   for left in 0..grid.columns - 1 {
     if footing.is_beneath(left) or footing.is_beneath(left + 1) { continue }
@@ -111,7 +153,7 @@ fn slump_banks(edit ground: Ground) {
 
 // Moves the top of one column onto another.
 fn shift_top(edit ground: Ground, from: Column, to: Column) {
-  claim has_same_books(ground, old ground)
+  claim has_only_shifted(old ground, ground)
 
   source = grid.spot_at(from, ground.top(from)) else return
   target = grid.spot_at(to, ground.top(to) - 1) else return

@@ -3,7 +3,7 @@ import random { Rng }
 import ./creep
 import ./footing { Footing, degree }
 import ./grid { Side }
-import ./ground { Ground, has_same_books }
+import ./ground { Ground, has_only_shifted }
 
 pub const falling_lean = 8 * degree
 pub const most_weights = 6
@@ -60,7 +60,7 @@ pub fn Tower.add_weight(edit self) {
 pub fn Tower.lift_weight(edit self) { @weights -= Int(@weights).clamp(-1, 1) }
 
 pub fn Tower.step(edit self, edit ground: Ground, edit rng: Rng) {
-  claim has_same_books(ground, old ground)
+  claim has_only_shifted(old ground, ground)
 
   load = @lean + @weights * pull_per_weight
   @strain += max(load.abs() - bearable_lean, 0) * @softness

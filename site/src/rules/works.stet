@@ -4,7 +4,7 @@ import ./calendar { ticks_per_day }
 import ./drill { Drill }
 import ./footing { Footing }
 import ./grid { Side, Spot }
-import ./ground { Ground, Soil, has_only_taken_from, has_same_books }
+import ./ground { Cavity, Ground, Soil, has_only_taken_from, has_same_books }
 import ./plots { Plot }
 import ./settling
 import ./tower { Tower }
@@ -26,6 +26,18 @@ pub type Works {
   claim @watch.latest().lean == @tower.lean
   // No game goes on past a lean of 8°, to either side.
   claim every k in 0..@watch.readings.size - 1 { -8_000_000 < @watch.readings[k].lean < 8_000_000 }
+  // No cavity is ever more than 2 days old in sand, or 20 in clay, and its bite is on the record.
+  claim every cavity: Cavity {
+    @ground.count_of(cavity) == 0 or is_recent(cavity, @watch.readings)
+  }
+
+// The bite at one tick shows in the next reading. A day is 20 ticks.
+spec fn is_recent(cavity: Cavity, readings: [Reading]) -> Bool {
+  age = readings.size - 1 - cavity.opened_at
+  cavity.opened_at >= 0
+    and 1 <= age <= (if cavity.left_by.soil == :sand { 40 } else { 400 })
+    and readings[cavity.opened_at + 1].bite is not none
+}
 
 pub fn Works.new(plot: Plot, seed: Int = 1) -> Works {
   ground = plot.ground()
@@ -54,6 +66,13 @@ pub fn Works.verdict(self) -> Verdict {
   claim (result == :safe) == (@watch.is_safe() and @tower.weights == 0)
   claim result != :safe or -500_000 <= @tower.lean <= 500_000
   claim (result == :fallen) == (@tower.lean <= -8_000_000 or @tower.lean >= 8_000_000)
+
+  // The harm would be to call a tower safe while the ground under it has still to settle.
+  claim result != :safe or (every cell in @ground.cells { cell is not :cavity(_) })
+
+  prove every cell in @ground.cells {
+    if cell is :cavity(cavity) { @ground.count_of(cavity) > 0 and @watch.calm_ticks < 400 }
+  }
 
   if @tower.has_fallen() { return :fallen }
   if @watch.is_safe() and @tower.weights == 0 { :safe } else { :leaning }
@@ -87,6 +106,17 @@ pub fn Works.step(edit self) {
     has_only_taken_from(tip, old @ground, @ground)
   } else {
     has_same_books(@ground, old @ground)
+  }
+
+  // Each grain that's taken leaves a cavity, and one in clay stays open for at least 7 days.
+  claim every k in old @ground.spoil.size..@ground.spoil.size {
+    @ground.count_of(Cavity { left_by: @ground.spoil[k], opened_at: old @now() }) > 0
+  }
+
+  claim every cavity: Cavity {
+    if cavity.left_by.soil == :clay and old @now() - cavity.opened_at < 140 {
+      @ground.count_of(cavity) >= (old @ground).count_of(cavity)
+    }
   }
 
   // The record gains one reading at each tick, and none is ever changed or dropped.

@@ -43,6 +43,21 @@ test "a fallen tower takes no more orders, and its record ends" {
   expect works.tower.weights == 0 and works.drill.orders.is_empty()
 }
 
+fn open_cavities(works: Works) -> Int { works.ground.cells.count(cell => cell is :cavity(_)) }
+
+test "in a game, a bite's cavities close within 2 days in sand, and take 7 to 20 in clay" {
+  (row, soil, soonest, latest) = each((20, Soil.sand, 1, 40), (34, Soil.clay, 140, 400))
+  var works = Works(:meadow)
+  works.obey(:bite(Spot { column: 80, row }))
+  while works.ground.spoil.is_empty() and works.day() < 3 { works.step() }
+  expect works.watch.latest().bite == soil
+  for age in 0..=latest {
+    if age < soonest { expect open_cavities(works) == 5 }
+    if age == latest { expect open_cavities(works) == 0 }
+    works.step()
+  }
+}
+
 fn all_grains(ground: Ground) -> List<Grain> {
   buried = ground.cells.filter_map(cell => if cell is :grain(grain) { grain } else { none })
   (buried + ground.spoil).sorted_by(grain => grain.id)
@@ -77,4 +92,7 @@ test "a player who rocks the tower to and fro fills the buckets, and then can't 
   pass_days(edit works, 25)
   expect works.ground.spoil.size == 480 and works.aim_for(under_edge(:left)) is none
   expect all_grains(works.ground) == grains
+
+  // The ground goes on settling after the last bite.
+  expect open_cavities(works) == 0
 }
