@@ -31,6 +31,29 @@ pub type Drill {
   pub readonly elapsed: Int = 0,
   pub readonly orders: List<Spot> = [],
 }
+  claim 0 <= @elapsed < @phase.ticks
+
+// The bites that it has been sent for and hasn't yet made, in order. It may be on its way to the
+// first of them.
+pub spec fn Drill.errands(self) -> [Spot] {
+  if @phase is :driving | :swinging | :sliding_in { [@aim] + @orders } else { @orders }
+}
+
+// If it has an errand, it bites within this many ticks.
+pub spec fn Drill.longest_wait(self) -> Int {
+  claim 0 < result <= 68
+
+  whole = match @phase {
+    :biting => 68
+    :sliding_out => 57
+    :parked => 52
+    :driving => 51
+    :swinging => 10
+    :sliding_in => 7
+  }
+
+  whole - @elapsed
+}
 
 pub fn Drill.new(aim: Spot) -> Drill { Drill { aim, last_aim: aim } }
 
@@ -41,6 +64,8 @@ pub fn Drill.tip(self) -> Spot? {
 
 // An order is dropped if there are too many waiting.
 pub fn Drill.order(edit self, spot: Spot) {
+  claim @errands() == if old @orders.size < 4 { old @errands() + [spot] } else { old @errands() }
+
   if @orders.size < most_orders { @orders.push(spot) }
 }
 
@@ -52,6 +77,8 @@ pub fn Drill.is_ready(self) -> Bool {
 // Moves on by a tick. If the drill bites at this tick, that gives the place.
 pub fn Drill.step(edit self) -> Spot? {
   claim result is none or result == @tip()
+  claim old @errands() == if result is some(tip) { [tip] + @errands() } else { @errands() }
+  claim result is not none or @errands().is_empty() or @longest_wait() < old @longest_wait()
 
   @elapsed += 1
   if @elapsed < @phase.ticks { return none }
@@ -80,12 +107,47 @@ fn Drill.stay_or_leave(edit self) -> Phase {
   :biting
 }
 
+// Whether the drill can get to soil there, from the lawn and under the slab.
+pub spec fn is_in_reach(ground: Ground, slab: Footing, spot: Spot) -> Bool {
+  62 <= spot.column < 146
+    and spot.row >= shallowest_row(slab, spot.column)
+    and spot.row > ground.top(spot.column)
+    and ground.at(spot).is_soil()
+}
+
+// The best aim is the deepest that isn't below the wanted row, or failing that, the shallowest.
+spec fn is_no_worse(choice: Spot?, other: Spot, wanted: Spot) -> Bool {
+  aim = choice else return false
+  if other.row <= wanted.row { other.row <= aim.row <= wanted.row } else { aim.row <= other.row }
+}
+
 // The nearest place to `wanted` that the drill can get to, looking up and down its column. That's
 // none if the tower has sunk so far that only rock is in reach.
 pub fn reachable(ground: Ground, slab: Footing, wanted: Spot) -> Spot? {
+  claim not is_in_reach(ground, slab, wanted) or result == wanted
+  claim if result is some(aim) {
+    is_in_reach(ground, slab, aim) and aim.column == Int(wanted.column).clamp(62, 145)
+  }
+
+  claim every spot: Spot {
+    if spot.column == Int(wanted.column).clamp(62, 145) and is_in_reach(ground, slab, spot) {
+      is_no_worse(result, spot, wanted)
+    }
+  }
+
   column: Column = Int(wanted.column).clamp(grid.middle - reach, grid.middle + reach - 1)
   var nearest: Spot? = none
   for row in max(shallowest_row(slab, column), ground.top(column) + 1)..grid.rows {
+    invariant if nearest is some(aim) {
+      is_in_reach(ground, slab, aim) and aim.column == column and aim.row < row
+    }
+
+    invariant every passed: Spot {
+      if passed.column == column and passed.row < row and is_in_reach(ground, slab, passed) {
+        is_no_worse(nearest, passed, wanted)
+      }
+    }
+
     spot = try grid.spot_at(column, row)
     if ground.at(spot).is_soil() and (nearest is none or row <= wanted.row) { nearest = spot }
   }

@@ -47,3 +47,13 @@ test "wherever it's pointed, the drill aims at soil and passes under the slab" (
     }
   }
 }
+
+test "a press that's out of reach goes to the nearest place in its column, or in the last one" {
+  ground = Plot.meadow.ground()
+  (wanted, aim) = each(
+    (Spot { column: 80, row: 0 }, Spot { column: 80, row: 20 }),
+    (Spot { column: 0, row: 30 }, Spot { column: 62, row: 30 }),
+    (Spot { column: 207, row: 30 }, Spot { column: 145, row: 30 }),
+  )
+  expect reachable(ground, Footing.on(ground), wanted) == aim
+}

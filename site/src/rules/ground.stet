@@ -100,6 +100,10 @@ pub fn Ground.vent(edit self, spot: Spot) {
 
 // The drill's tip covers its own cell and the four that touch it.
 pub fn is_at_tip(spot: Spot, tip: Spot) -> Bool {
+  spec across = spot.column - tip.column
+  spec down = spot.row - tip.row
+  claim result == ((across == 0 and -1 <= down <= 1) or (down == 0 and -1 <= across <= 1))
+
   (spot.column - tip.column).abs() + (spot.row - tip.row).abs() <= 1
 }
 
@@ -110,7 +114,7 @@ pub fn Ground.bite(edit self, tip: Spot, now: Int) {
     every spot: Spot { not (is_at_tip(spot, tip) and @at(spot).is_grain()) }
   }
 
-  claim has_only_taken_from(tip, old self, self)
+  claim has_only_taken_from(tip, old self, self) and has_taken_all_at(tip, old self, self)
 
   // Each grain that's taken leaves one cavity, dated now, and no other cavity opens or closes.
   claim every cavity: Cavity {
@@ -137,6 +141,14 @@ pub spec fn has_only_taken_from(tip: Spot, before: Ground, after: Ground) -> Boo
     and before.spoil.size <= after.spoil.size <= before.spoil.size + 5
     and (every k, grain in before.spoil { after.spoil[k] == grain })
     and (every k in before.spoil.size..after.spoil.size { was_at_tip(after.spoil[k], tip, before) })
+}
+
+// Every grain that was at the tip is now in the buckets, unless they're full.
+pub spec fn has_taken_all_at(tip: Spot, before: Ground, after: Ground) -> Bool {
+  after.spoil.size == 480
+    or (every spot: Spot {
+      if is_at_tip(spot, tip) and before.at(spot) is :grain(grain) { after.spoil.has(grain) }
+    })
 }
 
 spec fn was_at_tip(grain: Grain, tip: Spot, ground: Ground) -> Bool {

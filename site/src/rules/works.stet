@@ -4,7 +4,7 @@ import ./calendar { ticks_per_day }
 import ./drill { Drill }
 import ./footing { Footing }
 import ./grid { Side, Spot }
-import ./ground { Cavity, Ground, Soil, has_only_taken_from, has_same_books }
+import ./ground { Cavity, Ground, Soil, has_only_taken_from, has_same_books, has_taken_all_at }
 import ./plots { Plot }
 import ./settling
 import ./tower { Tower }
@@ -31,6 +31,13 @@ pub type Works {
     @ground.count_of(cavity) == 0 or is_recent(cavity, @watch.readings)
   }
 
+  // These hold for any method that's added, too.
+  claim every method { @plot == old @plot }
+  claim every method except [step] {
+    identical(@ground, old @ground) and identical(@watch, old @watch)
+  }
+  claim every method except [obey] { @drill.errands().size <= old @drill.errands().size }
+
 // The bite at one tick shows in the next reading. A day is 20 ticks.
 spec fn is_recent(cavity: Cavity, readings: [Reading]) -> Bool {
   age = readings.size - 1 - cavity.opened_at
@@ -40,6 +47,9 @@ spec fn is_recent(cavity: Cavity, readings: [Reading]) -> Bool {
 }
 
 pub fn Works.new(plot: Plot, seed: Int = 1) -> Works {
+  claim result.plot == plot and result.ground.cells == plot.ground().cells
+  claim result.ground.spoil.is_empty() and result.drill.errands().is_empty()
+
   ground = plot.ground()
   tower = Tower(ground, plot.softness)
   Works {
@@ -80,6 +90,14 @@ pub fn Works.verdict(self) -> Verdict {
 
 // Where the drill would bite if it were sent to `wanted`.
 pub fn Works.aim_for(self, wanted: Spot) -> Spot? {
+  spec slab = Footing.tilted(@tower.depth, @tower.lean)
+  claim result
+    == if @tower.has_fallen() or @ground.spoil.size == 480 {
+      none
+    } else {
+      drill.reachable(@ground, slab, wanted)
+    }
+
   if @tower.has_fallen() or not @ground.has_room_for_spoil() { return none }
   drill.reachable(@ground, Footing.tilted(@tower.depth, @tower.lean), wanted)
 }
@@ -88,8 +106,16 @@ pub fn Works.aim_for(self, wanted: Spot) -> Spot? {
 pub type Command = bite(Spot) | add_weight | lift_weight
 
 pub fn Works.obey(edit self, command: Command) {
-  claim identical(@ground, old @ground) and identical(@watch, old @watch)
   claim not old @tower.has_fallen() or identical(self, old self)
+
+  // Only an order to bite sends the drill anywhere, and that's to the place that was aimed at.
+  claim if command is :bite(wanted)
+      and (old self).aim_for(wanted) is some(aim)
+      and old @drill.orders.size < 4 {
+    @drill.errands() == old @drill.errands() + [aim]
+  } else {
+    identical(@drill, old @drill)
+  }
 
   if @tower.has_fallen() { return }
   match command {
@@ -106,6 +132,19 @@ pub fn Works.step(edit self) {
     has_only_taken_from(tip, old @ground, @ground)
   } else {
     has_same_books(@ground, old @ground)
+  }
+
+  // It bites only to do its oldest errand, which is then over, and it gets there in the end.
+  claim if @drill.errands() == old @drill.errands() {
+    has_same_books(@ground, old @ground)
+  } else {
+    @drill.tip() is some(tip)
+      and old @drill.errands() == [tip] + @drill.errands()
+      and has_taken_all_at(tip, old @ground, @ground)
+  }
+
+  claim if not old @tower.has_fallen() and @drill.errands() == old @drill.errands() {
+    @drill.errands().is_empty() or @drill.longest_wait() < old @drill.longest_wait()
   }
 
   // Each grain that's taken leaves a cavity, and one in clay stays open for at least 7 days.
