@@ -53,17 +53,53 @@ pub fn Tower.can_add_weight(self) -> Bool {
   0 <= @weights * grid.sign_of(@high_side()) < most_weights
 }
 
+// A weight goes on the side that stands higher, unless that has six or the other side has any.
+pub spec fn with_one_more(weights: Int, lean: Int) -> Int {
+  if lean >= 0 and -6 < weights <= 0 { return weights - 1 }
+  if lean < 0 and 0 <= weights < 6 { return weights + 1 }
+  weights
+}
+
+pub spec fn with_one_less(weights: Int) -> Int {
+  if weights > 0 { weights - 1 } else { min(weights + 1, 0) }
+}
+
 pub fn Tower.add_weight(edit self) {
   if @can_add_weight() { @weights += grid.sign_of(@high_side()) }
 }
 
 pub fn Tower.lift_weight(edit self) { @weights -= Int(@weights).clamp(-1, 1) }
 
+// The lean that the ground feels, once the weights have offset some of it.
+fn load_of(lean: Int, weights: Weights) -> Int { lean + weights * pull_per_weight }
+
+// How fast the ground is strained, which is how fast the tower creeps.
+fn overload(lean: Int, weights: Weights) -> Int {
+  claim weights != 0 or (result == 0) == (-1_000_000 <= lean <= 1_000_000)
+
+  max(load_of(lean, weights).abs() - bearable_lean, 0)
+}
+
+// From 4° on, each weight on the high side slows the creep, and even six don't stop it.
+pub proof fn weights_buy_time(lean: Int, fewer: Weights, more: Weights) {
+  require 4_000_000 <= lean.abs() <= 8_000_000
+  require if lean > 0 { more < fewer <= 0 } else { 0 <= fewer < more }
+  claim 0 < overload(lean, more) < overload(lean, fewer)
+}
+
 pub fn Tower.step(edit self, edit ground: Ground, edit rng: Rng) {
   claim has_only_shifted(old ground, ground)
 
-  load = @lean + @weights * pull_per_weight
-  @strain += max(load.abs() - bearable_lean, 0) * @softness
+  // The ground only creeps by using up the strain that the overload has built.
+  spec built = old @strain + overload(old @lean, old @weights) * old @softness
+  claim if built < grain_strain {
+    @strain == built and identical(ground, old ground)
+  } else {
+    @strain == built - grain_strain
+  }
+
+  load = load_of(@lean, @weights)
+  @strain += overload(@lean, @weights) * @softness
   if @strain >= grain_strain {
     @strain -= grain_strain
     creep.squeeze_out(edit ground, if load > 0 { :right } else { :left }, edit rng)

@@ -1,20 +1,14 @@
-import ./calendar { ticks_per_day }
 import ./plots { Plot }
-import ./settling
+import ./works { Works }
 
 // Leaves a tower alone with some weights on it, and gives the day and the lean at which it falls.
 fn fall_of(plot: Plot, weights: Int) -> (Int, Int) {
-  var ground = plot.ground(), rng = random.new(1), now = 0
-  var tower = Tower(ground, plot.softness)
-  for _ in 0..weights { tower.add_weight() }
-  while not tower.has_fallen() and now < 2000 * ticks_per_day {
-    settling.settle(edit ground, now, edit rng)
-    tower.step(edit ground, edit rng)
-    now += 1
-  }
+  var job = Works(plot)
+  for _ in 0..weights { job.obey(:add_weight) }
+  while job.verdict() == :leaning and job.day() < 2000 { job.step() }
 
-  expect tower.has_fallen()
-  (now / ticks_per_day, tower.lean)
+  expect job.verdict() == :fallen and 8_000_000 <= job.tower.lean.abs() < 8_020_000
+  (job.day(), job.tower.lean)
 }
 
 test "a tower falls at 8° to either side, and not a hair sooner" {
@@ -25,13 +19,16 @@ test "a tower falls at 8° to either side, and not a hair sooner" {
 
 test "left alone, each tower falls the way that it leans, and soonest on the softest ground" {
   (meadow, harbor, marsh) = (fall_of(:meadow, 0), fall_of(:harbor, 0), fall_of(:marsh, 0))
-  expect meadow.0 > harbor.0 > marsh.0 > 25
+  expect meadow.0 > harbor.0 > marsh.0 > 26
   expect meadow.1 > 0 and harbor.1 < 0 and marsh.1 > 0
 }
 
 test "weights at least double a tower's time, but don't save it" {
-  plot = each(Plot.harbor, Plot.marsh)
-  expect fall_of(plot, 6).0 >= 2 * fall_of(plot, 0).0
+  set_time_limit(120s)
+  plot = each(Plot.meadow, Plot.harbor, Plot.marsh)
+  (bare, one, six) = (fall_of(plot, 0), fall_of(plot, 1), fall_of(plot, 6))
+  expect bare.0 < one.0 < six.0 and six.0 >= 2 * bare.0
+  expect six.1 * plot.lean > 0
 }
 
 test "up to six weights go on the high side, and come off again" {

@@ -36,7 +36,9 @@ pub type Works {
   claim every method except [step] {
     identical(@ground, old @ground) and identical(@watch, old @watch)
   }
-  claim every method except [obey] { @drill.errands().size <= old @drill.errands().size }
+  claim every method except [obey] {
+    @drill.errands().size <= old @drill.errands().size and @tower.weights == old @tower.weights
+  }
 
 // The bite at one tick shows in the next reading. A day is 20 ticks.
 spec fn is_recent(cavity: Cavity, readings: [Reading]) -> Bool {
@@ -107,6 +109,13 @@ pub type Command = bite(Spot) | add_weight | lift_weight
 
 pub fn Works.obey(edit self, command: Command) {
   claim not old @tower.has_fallen() or identical(self, old self)
+
+  claim old @tower.has_fallen()
+    or @tower.weights == match command {
+      :bite(_) => old @tower.weights
+      :add_weight => tower.with_one_more(old @tower.weights, @tower.lean)
+      :lift_weight => tower.with_one_less(old @tower.weights)
+    }
 
   // Only an order to bite sends the drill anywhere, and that's to the place that was aimed at.
   claim if command is :bite(wanted)
