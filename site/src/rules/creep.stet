@@ -41,9 +41,11 @@ fn slip_line(ground: Ground, from: Column, to: Column, dip: Int) -> List<Spot>? 
   for k in 0..=span {
     column: Column = if from < to { from + k } else { from - k }
     sag = F64(dip) * (pi * (F64(k) + 0.5) / F64(span)).sin()
-    last_row = if k == span { ground.top(column) } else { lowest + sag.to_int_clamped() }
+    last_row = if k == span { ground.top(column) } else { lowest + sag.to_int_clamped(-dip, dip) }
     line.push(try grid.spot_at(column, row))
     while row != last_row {
+      decreases (last_row - row).abs()
+
       row += (last_row - row).clamp(-1, 1)
       line.push(try grid.spot_at(column, row))
     }

@@ -12,7 +12,7 @@ pub type Soil = sand | clay
 pub data Grain { id: Int, soil: Soil }
 
 // The room that a grain left when the drill took it, at the tick `opened_at`.
-pub data Cavity { left_by: Grain, opened_at: Int }
+pub data Cavity { left_by: Grain, opened_at: Size }
 
 pub type Cell = air | rock | grain(Grain) | cavity(Cavity)
 
@@ -62,6 +62,8 @@ pub fn Ground.has_room_for_spoil(self) -> Bool { @spoil.size < spoil_limit }
 
 // The first row of a column that isn't open air.
 pub fn Ground.top(self, column: Column) -> Int {
+  claim 0 <= result <= grid.rows
+
   for row in 0..grid.rows {
     if @at(Spot { column, row }) is not :air { return row }
   }
@@ -108,7 +110,7 @@ pub fn is_at_tip(spot: Spot, tip: Spot) -> Bool {
 }
 
 // Moves the grains at the drill's tip to the buckets, while there's room in them.
-pub fn Ground.bite(edit self, tip: Spot, now: Int) {
+pub fn Ground.bite(edit self, tip: Spot, now: Size) {
   claim every spot: Spot { is_at_tip(spot, tip) or @at(spot) == (old self).at(spot) }
   claim if @has_room_for_spoil() {
     every spot: Spot { not (is_at_tip(spot, tip) and @at(spot).is_grain()) }
@@ -155,7 +157,7 @@ spec fn was_at_tip(grain: Grain, tip: Spot, ground: Ground) -> Bool {
   any spot: Spot { is_at_tip(spot, tip) and ground.at(spot) == :grain(grain) }
 }
 
-fn Ground.take_grain(edit self, column: Int, row: Int, now: Int) {
+fn Ground.take_grain(edit self, column: Int, row: Int, now: Size) {
   spot = grid.spot_at(column, row) else return
   :grain(grain) = @at(spot) else return
   if not @has_room_for_spoil() { return }

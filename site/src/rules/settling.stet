@@ -26,7 +26,7 @@ pub spec fn has_closed_those_due(before: Ground, after: Ground, now: Int) -> Boo
   }
 }
 
-pub fn settle(edit ground: Ground, now: Int, edit rng: Rng) {
+pub fn settle(edit ground: Ground, now: Size, edit rng: Rng) {
   claim has_same_books(ground, old ground)
   claim has_closed_those_due(old ground, ground, now)
 
@@ -35,7 +35,7 @@ pub fn settle(edit ground: Ground, now: Int, edit rng: Rng) {
   slump_banks(edit ground)
 }
 
-fn close_cavities(edit ground: Ground, now: Int, edit rng: Rng) {
+fn close_cavities(edit ground: Ground, now: Size, edit rng: Rng) {
   claim has_same_books(ground, old ground)
   claim has_closed_those_due(old ground, ground, now)
 

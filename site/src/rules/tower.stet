@@ -1,7 +1,7 @@
 // The tower, which follows its bed, and the lead weights that can be stacked against its lean.
 import random { Rng }
 import ./creep
-import ./footing { Footing, degree }
+import ./footing { Footing, Lean, degree }
 import ./grid { Side }
 import ./ground { Ground, has_only_shifted }
 
@@ -26,14 +26,17 @@ const sluggishness = 16
 
 // `depth` is the row of the middle of the slab's underside.
 pub type Tower {
-  pub readonly lean: Int,
+  pub readonly lean: Lean,
   pub readonly depth: F64,
   pub readonly weights: Weights = 0,
   softness: Int,
   strain: Int = 0,
 }
+  claim 0 <= @softness <= 100 and 0 <= @strain < grain_strain
 
 pub fn Tower.new(ground: Ground, softness: Int) -> Tower {
+  proved require 0 <= softness <= 100
+
   bed = Footing.on(ground)
   Tower { lean: bed.lean(), depth: bed.depth, softness }
 }
@@ -71,23 +74,24 @@ pub fn Tower.add_weight(edit self) {
 pub fn Tower.lift_weight(edit self) { @weights -= Int(@weights).clamp(-1, 1) }
 
 // The lean that the ground feels, once the weights have offset some of it.
-fn load_of(lean: Int, weights: Weights) -> Int { lean + weights * pull_per_weight }
+fn load_of(lean: Lean, weights: Weights) -> Int { lean + weights * pull_per_weight }
 
 // How fast the ground is strained, which is how fast the tower creeps.
-fn overload(lean: Int, weights: Weights) -> Int {
+fn overload(lean: Lean, weights: Weights) -> Int {
   claim weights != 0 or (result == 0) == (-1_000_000 <= lean <= 1_000_000)
 
   max(load_of(lean, weights).abs() - bearable_lean, 0)
 }
 
 // From 4° on, each weight on the high side slows the creep, and even six don't stop it.
-pub proof fn weights_buy_time(lean: Int, fewer: Weights, more: Weights) {
+pub proof fn weights_buy_time(lean: Lean, fewer: Weights, more: Weights) {
   require 4_000_000 <= lean.abs() <= 8_000_000
   require if lean > 0 { more < fewer <= 0 } else { 0 <= fewer < more }
   claim 0 < overload(lean, more) < overload(lean, fewer)
 }
 
 pub fn Tower.step(edit self, edit ground: Ground, edit rng: Rng) {
+  proved require not @has_fallen()
   claim has_only_shifted(old ground, ground)
 
   // The ground only creeps by using up the strain that the overload has built.

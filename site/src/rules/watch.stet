@@ -1,6 +1,6 @@
 // The record of the lean, and the rule for declaring the tower safe.
 import ./calendar { ticks_per_day }
-import ./footing { degree }
+import ./footing { Lean, degree }
 import ./ground { Soil }
 
 pub const lean_limit = degree / 2
@@ -9,7 +9,7 @@ pub const watch_days = 21
 pub const watch_ticks = watch_days * ticks_per_day
 
 // One tick of the record. `bite` is the soil that the drill took then, if it took any.
-pub data Reading { lean: Int, weights: Int = 0, bite: Soil? = none }
+pub data Reading { lean: Lean, weights: Int = 0, bite: Soil? = none }
 
 // How far the lean changed in the day up to reading k, or since the start if that's less.
 pub fn movement_at(readings: [Reading], k: Int) -> Int {

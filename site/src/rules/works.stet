@@ -49,6 +49,8 @@ spec fn is_recent(cavity: Cavity, readings: [Reading]) -> Bool {
 }
 
 pub fn Works.new(plot: Plot, seed: Int = 1) -> Works {
+  claim never panics
+  claim terminates
   claim result.plot == plot and result.ground.cells == plot.ground().cells
   claim result.ground.spoil.is_empty() and result.drill.errands().is_empty()
 
@@ -75,6 +77,7 @@ pub fn Works.now(self) -> Int { @watch.readings.size - 1 }
 pub fn Works.day(self) -> Int { @now() / ticks_per_day + 1 }
 
 pub fn Works.verdict(self) -> Verdict {
+  claim never panics
   claim (result == :safe) == (@watch.is_safe() and @tower.weights == 0)
   claim result != :safe or -500_000 <= @tower.lean <= 500_000
   claim (result == :fallen) == (@tower.lean <= -8_000_000 or @tower.lean >= 8_000_000)
@@ -108,6 +111,8 @@ pub fn Works.aim_for(self, wanted: Spot) -> Spot? {
 pub type Command = bite(Spot) | add_weight | lift_weight
 
 pub fn Works.obey(edit self, command: Command) {
+  claim never panics
+  claim terminates
   claim not old @tower.has_fallen() or identical(self, old self)
 
   claim old @tower.has_fallen()
@@ -136,6 +141,9 @@ pub fn Works.obey(edit self, command: Command) {
 
 // Everything stops once the tower has fallen.
 pub fn Works.step(edit self) {
+  claim never panics
+  claim terminates
+
   // Grains only ever leave the ground from the drill's tip.
   claim if @drill.tip() is some(tip) {
     has_only_taken_from(tip, old @ground, @ground)
@@ -183,7 +191,7 @@ pub fn Works.step(edit self) {
 }
 
 // Gives the soil of the first grain that was taken.
-fn bite_at(edit ground: Ground, tip: Spot, now: Int) -> Soil? {
+fn bite_at(edit ground: Ground, tip: Spot, now: Size) -> Soil? {
   taken = ground.spoil.size
   ground.bite(tip, now)
   ground.spoil.get(taken)?.soil
