@@ -155,6 +155,20 @@ test "the pendulum hangs plumb, and its trace still shows the start long afterwa
   expect is_metal(color_on_trace(tab, -7.9, 0.5)) and is_white(color_on_trace(tab, -7.8, 0.95))
 }
 
+test "the trace marks a bite of clay in red, and a bite of sand in yellow" {
+  set_time_limit(480s)
+  tab = open_game()
+  tap_at(tab, -20.5, 24.5)
+  wait(6s)
+  tap_at(tab, -24.5, 10.5)
+  wait(3s)
+  draw_frames(tab)
+
+  // The paper has room for 40 days, and the bites were about 8.9 and 2.9 days ago.
+  expect is_clay(color_on_trace(tab, 5.0, 8.9 / 40.0))
+  expect is_sand(color_on_trace(tab, 5.0, 2.9 / 40.0))
+}
+
 test "the engineer stands the tower up, and it's declared safe" {
   set_time_limit(480s)
   tab = open_game()

@@ -111,11 +111,27 @@ fn Chart.sketch_line(self, edit sketch: Sketch) {
 // The first and last readings, and the two extremes of each stretch between them, in order. So a
 // brief swing still shows in a long history.
 fn turning_ticks(readings: [Reading]) -> List<Int> {
+  require readings.size > 0
+  claim result.first() == 0 and result.last() == readings.size - 1
+  claim every k in 1..result.size { result[k - 1] <= result[k] }
+  claim every tick in 0..readings.size { is_spanned(readings, tick, result) }
+
   stride = readings.size.ceil_div(stretches)
   var ticks: List<Int> = [0], start = 0
   while start < readings.size {
+    invariant ticks.first() == 0 and start >= 0
+    invariant every tick in ticks { 0 <= tick <= min(start, readings.size - 1) }
+    invariant every k in 1..ticks.size { ticks[k - 1] <= ticks[k] }
+    invariant every tick in 0..min(start, readings.size) { is_spanned(readings, tick, ticks) }
+
     var least = start, most = start
     for tick in start..min(start + stride, readings.size) {
+      invariant start <= least < min(start + stride, readings.size)
+        and start <= most < min(start + stride, readings.size)
+      invariant every k in start..tick {
+        readings[least].lean <= readings[k].lean <= readings[most].lean
+      }
+
       if readings[tick].lean < readings[least].lean { least = tick }
       if readings[tick].lean > readings[most].lean { most = tick }
     }
@@ -125,6 +141,22 @@ fn turning_ticks(readings: [Reading]) -> List<Int> {
   }
 
   ticks + [readings.size - 1]
+}
+
+// Within a 300th of the history from this tick, two of `ticks` lean at least as far left and right.
+spec fn is_spanned(readings: [Reading], tick: Int, ticks: [Int]) -> Bool {
+  require 0 <= tick < readings.size
+
+  (any left in ticks {
+    is_near(readings, left, tick) and readings[left].lean <= readings[tick].lean
+  })
+    and (any right in ticks {
+      is_near(readings, right, tick) and readings[right].lean >= readings[tick].lean
+    })
+}
+
+spec fn is_near(readings: [Reading], other: Int, tick: Int) -> Bool {
+  0 <= other < readings.size and (other - tick).abs() * 300 < readings.size
 }
 
 fn Chart.sketch_bites(self, edit sketch: Sketch) {

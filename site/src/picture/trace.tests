@@ -1,3 +1,60 @@
+import ./sketch { color_on }
+
+// A chart on which each tick takes ten units of paper, so that its marks don't touch.
+fn roomy(readings: [Reading]) -> Chart { Chart { readings, tick_length: 10 } }
+
+test "each bite is a dot at its own lean and time, yellow for sand and red for clay" {
+  readings = [
+    Reading { lean: 5 * degree, bite: :clay },
+    Reading { lean: 2 * degree },
+    Reading { lean: -degree, bite: :sand },
+    Reading { lean: -5 * degree, bite: :clay },
+  ]
+  var sketch = Sketch()
+  roomy(readings).sketch_bites(edit sketch)
+  expect color_on(sketch, vec2(28, 30)) == srgb(0xb04830)
+  expect color_on(sketch, vec2(11.2, 20)) is none
+  expect color_on(sketch, vec2(-5.6, 10)) == srgb(0xf0b428)
+  expect color_on(sketch, vec2(-28, 0)) == srgb(0xb04830)
+}
+
+test "the line runs through every lean of a short history, with today at the pen" (
+  leans: [i8; 12],
+) {
+  readings = leans.map(lean => Reading { lean: Int(lean) * degree / 16 })
+  var sketch = Sketch()
+  roomy(readings).sketch_line(edit sketch)
+  for tick, lean in leans {
+    at = vec2(F32(lean) * 0.35, F32(11 - tick) * 10)
+    expect color_on(sketch, at) == ink and color_on(sketch, at - vec2(at.x + 50, 0)) is none
+  }
+}
+
+test "weights are a band on their own side, as wide as the stack, for as long as they were on" {
+  readings = [0, -2, -2, -6, 0, 0, 1, 1].map(weights => Reading { lean: 0, weights })
+  var sketch = Sketch()
+  roomy(readings).sketch_weights(edit sketch)
+
+  // The band grows inward from 8°, by 1.1 units for each weight. This reads it between the ticks.
+  widths = [65, 55, 45, 35, 25, 15, 5].map(y => {
+    steps = [0, 1, 2, 3, 4, 5, 6].map(step => 44.25 - F32(step) * 1.1)
+    (
+      steps.count(x => color_on(sketch, vec2(-x, F32(y))) == lead),
+      steps.count(x => color_on(sketch, vec2(x, F32(y))) == lead),
+    )
+  })
+
+  expect widths == [(0, 0), (2, 0), (2, 0), (6, 0), (0, 0), (0, 0), (0, 1)]
+}
+
+test "the paper is green within half a degree, and red from 8° to either side" {
+  side = F32(each(-1, 1))
+  var sketch = Sketch()
+  roomy([Reading { lean: 0 }]).sketch_ruling(edit sketch, 100)
+  colors = [0.49, 0.51, 7.99, 8.01].map(lean => color_on(sketch, vec2(F32(lean) * 5.6 * side, 30)))
+  expect colors == [some(safe_band), none, none, some(danger_band)]
+}
+
 test "a long history keeps its ends and its briefest swings, in a few hundred points" {
   var readings = List.filled(100_000, Reading { lean: 5 })
   readings[777].lean = 9
