@@ -9,6 +9,13 @@ import ./panels/readings { Readings }
 import ./picture/rig { Rig }
 import ./picture/scene { Scene }
 import ./picture/view { View }
+import ./rules/works
+
+// The drill is only ever sent by the player, or by the engineer whom they called.
+claim never uses works.Works.obey except [game.command, game.heed_engineer]
+
+// Nothing is saved between visits.
+claim never uses Storage
 
 var screen: HTMLCanvasElement? = none
 var paper: HTMLCanvasElement? = none

@@ -47,7 +47,7 @@ pub fn pass(days: F64) {
 
 fn tick() {
   if @is_holding and @pointed_at is not none and @works.drill.is_ready() { bite() }
-  if @has_engineer and engineer.next_command(@works) is some(order) { @works.obey(order) }
+  heed_engineer()
   was_undecided = @works.verdict() == :leaning
   @works.step()
 
@@ -55,6 +55,10 @@ fn tick() {
   if was_undecided and @works.verdict() != :leaning {
     (@has_engineer, @is_hurrying) = (false, false)
   }
+}
+
+fn heed_engineer() {
+  if @has_engineer and engineer.next_command(@works) is some(order) { @works.obey(order) }
 }
 
 pub fn point_at(spot: Spot?) { @pointed_at = spot }

@@ -1,0 +1,68 @@
+// The drill bites only when the player or the engineer sends it. These read that from the tally.
+import test_tabs { BrowserTab, css, wait }
+import ./looking { open_game, tap_at }
+
+with test_tabs
+
+fn grains_taken(tab: BrowserTab) -> Int {
+  tab.texts(css(".tally"))[0].words().list()[5].to_int() else panic("the tally has changed")
+}
+
+test "nothing is taken by hovering, by aiming with the keys, or by a press in the sky" {
+  set_time_limit(480s)
+  tab = open_game()
+  looking.point_at(tab, -24.5, 10.5)
+  wait(2s)
+  for key in ["left", "right", "up", "down"] { tab.press(key) }
+  wait(2s)
+  tap_at(tab, 40.0, -60.0)
+  wait(3s)
+  expect grains_taken(tab) == 0
+
+  tap_at(tab, -24.5, 10.5)
+  wait(1s)
+  expect grains_taken(tab) == 5
+}
+
+test "a hold goes on biting, and ends wherever the button is let go" {
+  set_time_limit(480s)
+  tab = open_game()
+  for place in ["#world", ".toolbar", ".help"] {
+    before = grains_taken(tab)
+    looking.point_at(tab, -24.5, 10.5)
+    tab.pointer_down()
+    wait(3s)
+    if place == ".help" { tab.press("?") }
+    tab.point_at(css(place), 4.0, 4.0)
+    tab.pointer_up()
+    if place == ".help" { tab.click("Back to the tower") }
+
+    // A bite that was already ordered is still made.
+    looking.point_at(tab, -20.5, 24.5)
+    wait(1s)
+    taken = grains_taken(tab)
+    wait(3s)
+    expect taken > before + 5 and grains_taken(tab) == taken
+  }
+}
+
+test "the engineer orders no more once the player steps in, sends her away or starts again" {
+  set_time_limit(480s)
+  tab = open_game()
+  for button in ["Lift weight", "Call the engineer", "Start again"] {
+    before = grains_taken(tab)
+    tab.click("Call the engineer")
+
+    // She stacks the weights first.
+    wait(5s)
+    expect grains_taken(tab) > before
+
+    tab.click(button)
+    wait(2s)
+    taken = grains_taken(tab)
+    wait(3s)
+    expect grains_taken(tab) == taken
+  }
+
+  expect grains_taken(tab) == 0 and tab.is_disabled("Lift weight")
+}
