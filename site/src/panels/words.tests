@@ -1,3 +1,5 @@
+import ../rules/grid { Spot }
+
 expect degrees(5_000_000, 2) == "5.00°" and degrees(-500_001, 2) == "0.51°"
 expect degrees(0, 3) == "0.000°" and degrees(10_001, 3) == "0.011°"
 expect way(-1) == "left" and way(1) == "right"
@@ -16,4 +18,47 @@ test "the advice follows a tower that's drilled once and then left" {
   for _ in 0..6 { job.obey(:add_weight) }
   expect advice(job) == "Take small bites from under the left side, and watch the pendulum."
   expect advice_after(edit job, 200) == "The tower has fallen. It stood for {job.day()} days."
+}
+
+test "a tower that's about to fall to the left gets the same warning" {
+  var job = Works(:harbor)
+  while job.tower.lean >= -7 * degree {
+    expect advice(job).starts_with("This one leans left")
+    job.step()
+  }
+
+  expect advice(job) == "It will fall at 8°. Add weights to buy time!"
+}
+
+fn bite_until(edit job: Works, spot_for: fn(Works) -> Spot, is_done: fn(Works) -> Bool) {
+  while not is_done(job) {
+    if job.drill.is_ready() { job.obey(:bite(spot_for(job))) }
+    job.step()
+    expect job.day() < 300 and job.verdict() == :leaning
+  }
+}
+
+test "the advice follows a tower that's drilled too far, with a weight left on" {
+  var job = Works(:meadow)
+  job.obey(:add_weight)
+  bite_until(edit job, _ => Spot { column: 80, row: 14 }, now => now.tower.lean < -degree)
+  expect advice(job) == "The weights are on the low side now. Lift them off!"
+  job.obey(:lift_weight)
+  expect advice_after(edit job, 21) == "Too far! The high side is on the right now."
+}
+
+test "the advice and the tally say when the buckets are full" {
+  var job = Works(:meadow)
+
+  // This wastes its bites on both sides, which keeps the lean at about 3°.
+  bite_until(
+    edit job,
+    now => Spot {
+      column: (if now.tower.lean > 3 * degree { 93 } else { 107 }) + now.now() % 7,
+      row: 20 + now.now() % 23,
+    },
+    now => now.ground.spoil.size == 480,
+  )
+  expect advice_after(edit job, 21) == "The buckets are full, so the drill can take no more."
+  expect tally(job.ground) == "6,959 in the ground + 480 in buckets = 7,439"
 }

@@ -1,4 +1,6 @@
+import random
 import ./plots { Plot }
+import ./works { Works }
 
 const near = Spot { column: 80, row: 24 }
 const deep = Spot { column: 90, row: 40 }
@@ -38,7 +40,24 @@ test "wherever it's pointed, the drill aims at soil and passes under the slab" (
   slab = Footing.on(ground)
   aim = reachable(ground, slab, wanted) else panic("nothing is in reach")
   expect ground.at(aim).is_grain()
+  expect_clear_of(slab, aim)
+}
 
+test "the drill still passes under the slab when the tower has sunk since it was sent" {
+  set_time_limit(120s)
+  var job = Works(each(Plot.meadow, Plot.harbor, Plot.marsh)), rng = random.new(1)
+  while job.ground.has_room_for_spoil() and job.verdict() == :leaning {
+    // Four orders are always waiting, and each is as shallow as it can be.
+    column = grid.middle + grid.sign_of(job.tower.high_side()) * rng.below(32)
+    job.obey(:bite(grid.spot_at(column, 0) else panic("off the grid")))
+    job.step()
+    if job.drill.tip() is some(tip) {
+      expect_clear_of(Footing.tilted(job.tower.depth, job.tower.lean), tip)
+    }
+  }
+}
+
+fn expect_clear_of(slab: Footing, aim: Spot) {
   pivot_x = pivot_distance * F64(grid.sign_of(aim.side()))
   for column in footing.first_column..footing.end_column {
     along = (footing.offset_of(column) - pivot_x) / (footing.offset_of(aim.column) - pivot_x)

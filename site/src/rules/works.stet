@@ -180,7 +180,8 @@ pub fn Works.step(edit self) {
   claim old @tower.has_fallen() or @watch.latest().weights == @tower.weights
   claim old @tower.has_fallen()
     or (@watch.latest().bite is none) == (@ground.spoil.size == old @ground.spoil.size)
-  claim old @tower.has_fallen() or @watch.latest().bite == @ground.spoil.get(old @ground.spoil.size)?.soil
+  claim old @tower.has_fallen()
+    or @watch.latest().bite == @ground.spoil.get(old @ground.spoil.size)?.soil
   claim not old @tower.has_fallen() or identical(self, old self)
 
   if @tower.has_fallen() { return }
