@@ -26,6 +26,10 @@ pub fn tally(soil: Ground) -> Text {
 }
 
 pub fn days_watched(job: Works) -> Int {
+  // Only whole days count, so the bar is full just when the watch is over.
+  claim 0 <= result <= 21 and result * 20 <= job.watch.calm_ticks
+  claim result == 21 or job.watch.calm_ticks < result * 20 + 20
+
   min(job.watch.calm_ticks / ticks_per_day, watch.watch_days)
 }
 

@@ -29,6 +29,12 @@ pub fn spot_at(column: Int, row: Int) -> Spot? {
 // Cells are numbered along each row in turn.
 pub fn Spot.index(self) -> Int { @row * columns + @column }
 
+// The claims about the ground find its cells by their spots, so none may be shared or left out.
+pub proof fn each_cell_has_one_spot(spot: Spot, index: Int) {
+  require 0 <= index < cell_count
+  claim (spot.index() == index) == (spot == spot_of(index))
+}
+
 pub fn spot_of(index: Int) -> Spot {
   require 0 <= index < cell_count
 

@@ -36,6 +36,10 @@ pub type Ground {
     @cells.count_of(:grain(grain)) + @spoil.count_of(grain) == Int(began_in(@first_cells, grain))
   }
 
+  // The rock never moves.
+  claim @first_cells.size == @cells.size
+  claim every index, cell in @cells { (cell == :rock) == (@first_cells[index] == :rock) }
+
 spec fn began_in(cells: [Cell], grain: Grain) -> Bool {
   0 <= grain.id < cells.size and cells[grain.id] == :grain(grain)
 }
@@ -63,6 +67,9 @@ pub fn Ground.has_room_for_spoil(self) -> Bool { @spoil.size < spoil_limit }
 // The first row of a column that isn't open air.
 pub fn Ground.top(self, column: Column) -> Int {
   claim 0 <= result <= grid.rows
+  claim every spot: Spot {
+    if spot.column == column and spot.row < result { @at(spot) == :air }
+  }
 
   for row in 0..grid.rows {
     if @at(Spot { column, row }) is not :air { return row }
@@ -87,6 +94,7 @@ pub spec fn has_only_shifted(before: Ground, after: Ground) -> Bool {
 
 // Every movement of the ground is made of these exchanges.
 pub fn Ground.exchange(edit self, a: Spot, b: Spot) {
+  proved require @at(a) != :rock and @at(b) != :rock
   claim has_only_shifted(old self, self)
   claim @at(a) == old @at(b) and @at(b) == old @at(a)
 

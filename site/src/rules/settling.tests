@@ -73,3 +73,13 @@ test "after any bites, the ground comes to rest with no holes, and close under t
     expect (slab.underside(column) - F64(ground.top(column))).abs() < 1.1
   }
 }
+
+test "a heap on the lawn slumps until no step is more than one grain high" {
+  (from, heap) = each((60, 50), (150, 160))
+  var ground = Plot.meadow.ground()
+  for _ in 0..6 { shift_top(edit ground, from, heap) }
+  settle_during(edit ground, 0, 2)
+  for column in min(from, heap) - 5..max(from, heap) + 5 {
+    expect (ground.top(column) - ground.top(column + 1)).abs() <= 1
+  }
+}

@@ -48,3 +48,12 @@ test "a stack on the low side has to come off before another is begun" {
   tower.add_weight()
   expect tower.weights == 1
 }
+
+test "the tower comes to rest on its bed, bent back by 0.05° for each weight" {
+  var ground = Plot.meadow.ground(), rng = random.new(1)
+  var tower = Tower { lean: degree, depth: 12.0, weights: -2, softness: 0 }
+  for _ in 0..400 { tower.step(edit ground, edit rng) }
+  bed = Footing.on(ground)
+  expect (tower.lean - (bed.lean() - 100_000)).abs() < 16
+    and (tower.depth - bed.depth).abs() < 0.001
+}

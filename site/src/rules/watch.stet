@@ -50,7 +50,12 @@ pub fn Watch.record(edit self, reading: Reading) {
 
 pub fn Watch.latest(self) -> Reading { @readings[@readings.size - 1] }
 
-pub fn Watch.movement(self) -> Int { movement_at(@readings, @readings.size - 1) }
+pub fn Watch.movement(self) -> Int {
+  spec last = @readings.size - 1
+  claim result == @readings[last].lean - @readings[max(last - 20, 0)].lean
+
+  movement_at(@readings, @readings.size - 1)
+}
 
 // The terms are written out again here, with their figures, so that a slip in a constant or a
 // helper above can't change them too.
