@@ -44,13 +44,17 @@ pub fn draw(canvas: HTMLCanvasElement, readings: [Reading], bob: Pendulum) {
   chart.sketch_weights(edit sketch)
   chart.sketch_line(edit sketch)
   chart.sketch_bites(edit sketch)
-  pen = vec2(bob.reading / F32(footing.radians(degree)) * units_per_degree, 0)
-  sketch.rod(pen - vec2(0, 12), vec2(pen.x * 0.93, -room_above_pen), 0.45, pendulum.wire)
-  pendulum.sketch_bob(edit sketch, pen, 5)
+  sketch_pen(edit sketch, bob)
   frame.render_to_screen(paper, (edit pass) => {
     pass.camera = view.camera
     sketch.draw(edit pass, view)
   })
+}
+
+fn sketch_pen(edit sketch: Sketch, bob: Pendulum) {
+  pen = vec2(bob.reading / F32(footing.radians(degree)) * units_per_degree, 0)
+  sketch.rod(pen - vec2(0, 12), vec2(pen.x * 0.93, -room_above_pen), 0.45, pendulum.wire)
+  pendulum.sketch_bob(edit sketch, pen, 5)
 }
 
 fn x_of(lean: Int) -> F32 { F32(lean) / F32(degree) * units_per_degree }

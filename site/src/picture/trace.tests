@@ -55,6 +55,14 @@ test "the paper is green within half a degree, and red from 8° to either side" 
   expect colors == [some(safe_band), none, none, some(danger_band)]
 }
 
+test "the pen is where the line ends, to either side" {
+  lean = each(-7, 3) * degree
+  var sketch = Sketch()
+  sketch_pen(edit sketch, Pendulum(F32(footing.radians(lean))))
+  point = roomy([Reading { lean }]).point(0)
+  expect [-1, 0, 1].filter(x => color_on(sketch, point + vec2(F32(x), -0.5)) is not none) == [0]
+}
+
 test "a long history keeps its ends and its briefest swings, in a few hundred points" {
   var readings = List.filled(100_000, Reading { lean: 5 })
   readings[777].lean = 9
