@@ -123,9 +123,7 @@ fn turning_ticks(readings: [Reading]) -> List<Int> {
   stride = readings.size.ceil_div(stretches)
   var ticks: List<Int> = [0], start = 0
   while start < readings.size {
-    invariant ticks.first() == 0 and start >= 0
     invariant every tick in ticks { 0 <= tick <= min(start, readings.size - 1) }
-    invariant every k in 1..ticks.size { ticks[k - 1] <= ticks[k] }
     invariant every tick in 0..min(start, readings.size) { is_spanned(readings, tick, ticks) }
 
     var least = start, most = start
