@@ -43,8 +43,7 @@ pub type Works {
 // The bite at one tick shows in the next reading. A day is 20 ticks.
 spec fn is_recent(cavity: Cavity, readings: [Reading]) -> Bool {
   age = readings.size - 1 - cavity.opened_at
-  cavity.opened_at >= 0
-    and 1 <= age <= (if cavity.left_by.soil == :sand { 40 } else { 400 })
+  1 <= age <= (if cavity.left_by.soil == :sand { 40 } else { 400 })
     and readings[cavity.opened_at + 1].bite is not none
 }
 
@@ -53,6 +52,7 @@ pub fn Works.new(plot: Plot, seed: Int = 1) -> Works {
   claim terminates
   claim result.plot == plot and result.ground.cells == plot.ground().cells
   claim result.ground.spoil.is_empty() and result.drill.errands().is_empty()
+  claim result.watch.readings == [Reading { lean: result.tower.lean }] and result.tower.weights == 0
 
   ground = plot.ground()
   tower = Tower(ground, plot.softness)
@@ -127,6 +127,7 @@ pub fn Works.obey(edit self, command: Command) {
       and (old self).aim_for(wanted) is some(aim)
       and old @drill.orders.size < 4 {
     @drill.errands() == old @drill.errands() + [aim]
+      and @drill.longest_wait() == old @drill.longest_wait()
   } else {
     identical(@drill, old @drill)
   }
