@@ -15,27 +15,36 @@ It's written in Stet, and needs a browser with WebGPU.
     stet test    # takes a few minutes, as the page's tests draw on an emulated GPU
 
 ## What's proved
-These hold for every call that returns. A proof doesn't rule out a panic.
+These hold for every game on the three plots, whatever the orders. A tick is a twentieth of a day.
 
-- **The grains in the ground and in the buckets always add up to the starting count.** Nothing that the player does, and no tick, changes that count.
+- **Each grain that the plot began with is still there exactly once, as itself,** in the ground or in the buckets, and there are no others. So the two always add up to the starting count. The rock never moves.
 - **The drill takes only grains at its tip,** which is one cell and the four that touch it. A bite changes no other cell, and takes all the grains there unless the buckets fill. The buckets gain nothing at any other time, and lose nothing.
-- **The tower is declared safe exactly when** it has no weights on, and for the last 21 days it has been within 0.5° of upright, moved no more than 0.01° in a day, carried no weights and had no grain taken. So the verdict is withdrawn if any of those stops being true.
-- **The record gains the tower's true lean at every tick** until it falls, and no entry is ever changed or dropped.
-- **A cavity is due to close** within 2 days in sand, and after 7 to 20 days in clay. That it does close then is only tested.
+- **The drill bites only where it was sent, and only when it was sent.** It bites once for each order that it takes, in turn, and no more than 68 ticks pass between bites while one is waiting. It takes an order unless four are waiting, the buckets are full, the tower has fallen, or nothing in that column is in reach. An order for a place in reach goes to that very place. How shallow the slab lets it go is only tested.
+- **Each grain that's taken leaves a cavity, which closes within 2 days in sand, and after 7 to 20 days in clay.** That's so with full buckets too, until a fall stops the clock. How far the tower then moves is only tested.
+- **The tower is declared safe exactly when** it has no weights on, and for the last 21 days it has been within 0.5° of upright, moved no more than 0.01° in a day, carried no weights and had no grain taken. So the verdict is withdrawn if any of those stops being true. **No cavity is open under a safe tower.**
+- **The tower falls exactly when it leans by 8°,** to either side, and after that nothing in the rules changes.
+- **Weights go only on the high side,** up to six, and move only when they're ordered to. At a lean of 4° or more, each one there lessens the strain that makes the ground creep, and six don't end it. That this adds up to more days is only tested.
+- **The record gains the tower's true lean at every tick** until it falls, with its weights, and the soil of the first grain of any bite. No entry is ever changed or dropped.
+- **The ticks that the trace's line joins** run in order from the first to the latest. For any tick that's left out, one within a 300th of the history leans at least as far left, and one at least as far right. Drawing the line is only tested.
+- **The movement and the count of calm days** are worked out rightly from the record. Printing them is only tested.
+- **Starting a game, an order and a tick never panic or hang,** short of running out of memory. That doesn't cover the engineer, the panels or the pictures, whose claims are only about calls that return.
+
+The compiler also checks that the page saves nothing, and that only two of its functions give orders: one for the player and one for the engineer.
 
 ## What's only tested
-- Each grain is still there exactly once, as itself. The proof only counts them.
-- The ground comes to rest, flat under the slab, and a bite under the high side eases the lean.
+- The ground comes to rest, flat under the slab and with no steep banks. The tower settles on it, and a bite under the high side eases the lean.
 - Haste in clay tips the tower the other way, and the same haste in sand doesn't.
-- Left alone, each tower falls. On the two softer plots, a full stack of weights at least doubles its time and doesn't save it.
+- Left alone, each tower falls. On all three plots, one weight buys time, and a full stack at least doubles its time and doesn't save it.
 - The engineer saves all three towers, which then stay still.
-- The drill bites where it was sent, and passes under the slab.
-- The page's figures, its advice and its pictures. Tests look for the tower, the soils, a cavity, the spoil, the rig and its auger, the weights, the pendulum and its trace, the loupe, the rubble and some of the scenery. The swifts, the weather, the dust and the fireworks have only been looked at by eye, and nothing has been run on a real GPU.
+- The drill passes under the slab, even if that has sunk since the order was given.
+- A press or a key sends the drill to the right place, and hovering doesn't send it. A hold ends when it's let go, and the engineer stops when the player steps in.
+- The page's figures, its advice and its pictures. Tests look for the tower, each grain, a cavity, the spoil, the rig and its auger, the weights, the pendulum, the trace with its dots for sand and clay, the loupe, the rubble and some of the scenery. The swifts, the weather, the dust and the fireworks have only been looked at by eye, and nothing has been run on a real GPU.
 
 ## Choices that the brief left open
 - A tower that's held by weights or still being drilled isn't counted as calm. The watch is a day longer than the slowest cavity, so it can't end with one open.
+- A bite that takes both soils is marked on the trace as its first grain's, which is the middle one if there's a grain there.
 - The buckets hold 480 grains, and the drill stops when they're full.
-- The drill is straight and has to clear the slab, so a press that's out of reach goes to the nearest place that isn't.
+- The drill is straight and has to clear the slab, so a press that's out of reach goes to the nearest column that isn't, and then up or down it.
 - The days stop while the help is open. Nothing is saved between visits.
 
 ## The code
