@@ -37,3 +37,21 @@ test "a weight takes the verdict back at once" {
   job.obey(:add_weight)
   expect job.verdict() == :leaning
 }
+
+fn work_until_calm_for(edit job: Works, ticks: Int) {
+  while job.watch.calm_ticks < ticks {
+    if next_command(job) is some(command) { job.obey(command) }
+    job.step()
+    expect job.day() < 150
+  }
+}
+
+test "a tower isn't declared safe while the drill is on its way to bites that will topple it" {
+  set_time_limit(120s)
+  var job = Works(:marsh)
+  work_until_calm_for(edit job, 415)
+  rows: [grid.Row; _] = [26, 29, 32, 35]
+  for row in rows { job.obey(:bite(Spot { column: 75, row })) }
+  while job.verdict() == :leaning and job.day() < 600 { job.step() }
+  expect job.verdict() == :fallen
+}
