@@ -165,6 +165,11 @@ pub fn Works.step(edit self) {
     @drill.errands().is_empty() or @drill.longest_wait() < old @drill.longest_wait()
   }
 
+  // Left alone, a safe tower loses no more of its ground, at this tick or a later one.
+  claim if old @verdict() == :safe {
+    @ground.spoil == old @ground.spoil and @drill.errands().is_empty()
+  }
+
   // Each grain that's taken leaves a cavity, and one in clay stays open for at least 7 days.
   claim every k in old @ground.spoil.size..@ground.spoil.size {
     @ground.count_of(Cavity { left_by: @ground.spoil[k], opened_at: old @now() }) > 0
