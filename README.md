@@ -21,7 +21,7 @@ These hold for every game on the three plots, whatever the orders. A tick is a t
 - **The drill takes only grains at its tip,** which is one cell and the four that touch it. A bite changes no other cell, and takes all the grains there unless the buckets fill. The buckets gain nothing at any other time, and lose nothing.
 - **The drill bites only where it was sent, and only when it was sent.** It bites once for each order that it takes, in turn, and no more than 68 ticks pass between bites while one is waiting. It takes an order unless four are waiting, the buckets are full, the tower has fallen, or nothing in that column is in reach. An order for a place in reach goes to that very place. How shallow the slab lets it go is only tested.
 - **Each grain that's taken leaves a cavity, which closes within 2 days in sand, and after 7 to 20 days in clay.** That's so with full buckets too, until a fall stops the clock. How far the tower then moves is only tested.
-- **The tower is declared safe exactly when** it has no weights on, and for the last 21 days it has been within 0.5° of upright, moved no more than 0.01° in a day, carried no weights and had no grain taken. So the verdict is withdrawn if any of those stops being true. **No cavity is open under a safe tower.**
+- **The tower is declared safe exactly when** it has no weights on, no bite is on order, and for the last 21 days it has been within 0.5° of upright, moved no more than 0.01° in a day, carried no weights and had no grain taken. So the verdict is withdrawn if any of those stops being true. **No cavity is open under a safe tower, and the drill takes nothing more unless it's sent again.**
 - **The tower falls exactly when it leans by 8°,** to either side, and after that nothing in the rules changes.
 - **Weights go only on the high side,** up to six, and move only when they're ordered to. At a lean of 4° or more, each one there lessens the strain that makes the ground creep, and six don't end it. That this adds up to more days is only tested.
 - **The record gains the tower's true lean at every tick** until it falls, with its weights, and the soil of the first grain of any bite. No entry is ever changed or dropped.
@@ -41,7 +41,7 @@ The compiler also checks that the page saves nothing, and that only two of its f
 - The page's figures, its advice and its pictures. Tests look for the tower, each grain, a cavity, the spoil, the rig and its auger, the weights, the pendulum, the trace with its dots for sand and clay, the loupe, the rubble and some of the scenery. The swifts, the weather, the dust and the fireworks have only been looked at by eye, and nothing has been run on a real GPU.
 
 ## Choices that the brief left open
-- A tower that's held by weights or still being drilled isn't counted as calm. The watch is a day longer than the slowest cavity, so it can't end with one open.
+- A tower that's held by weights or still being drilled isn't counted as calm, and the verdict waits for any bite that's been ordered. The watch is a day longer than the slowest cavity, so it can't end with one open.
 - A bite that takes both soils is marked on the trace as its first grain's, which is the middle one if there's a grain there.
 - The buckets hold 480 grains, and the drill stops when they're full.
 - The drill is straight and has to clear the slab, so a press that's out of reach goes to the nearest column that isn't, and then up or down it.

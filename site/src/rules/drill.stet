@@ -39,6 +39,10 @@ pub spec fn Drill.errands(self) -> [Spot] {
   if @phase is :driving | :swinging | :sliding_in { [@aim] + @orders } else { @orders }
 }
 
+pub fn Drill.has_errands(self) -> Bool {
+  not @orders.is_empty() or @phase is :driving | :swinging | :sliding_in
+}
+
 // If it has an errand, it bites within this many ticks.
 pub spec fn Drill.longest_wait(self) -> Int {
   claim 0 < result <= 68

@@ -78,7 +78,7 @@ pub fn Works.day(self) -> Int { @now() / ticks_per_day + 1 }
 
 pub fn Works.verdict(self) -> Verdict {
   claim never panics
-  claim (result == :safe) == (@watch.is_safe() and @tower.weights == 0)
+  claim (result == :safe) == (@watch.is_safe() and @tower.weights == 0 and @drill.errands().is_empty())
   claim result != :safe or -500_000 <= @tower.lean <= 500_000
   claim (result == :fallen) == (@tower.lean <= -8_000_000 or @tower.lean >= 8_000_000)
 
@@ -90,7 +90,7 @@ pub fn Works.verdict(self) -> Verdict {
   }
 
   if @tower.has_fallen() { return :fallen }
-  if @watch.is_safe() and @tower.weights == 0 { :safe } else { :leaning }
+  if @watch.is_safe() and @tower.weights == 0 and not @drill.has_errands() { :safe } else { :leaning }
 }
 
 // Where the drill would bite if it were sent to `wanted`.
