@@ -65,8 +65,7 @@ pub fn point_at(spot: Spot?) { @pointed_at = spot }
 
 // The keys start from the drill's last aim.
 pub fn nudge_aim(across: Int, down: Int) {
-  from = @works.aim_for(@pointed_at else @works.drill.aim) else return
-  if grid.spot_at(from.column + across, from.row + down) is some(spot) { @pointed_at = spot }
+  @pointed_at = @works.nudged(@pointed_at else @works.drill.aim, across, down)
 }
 
 pub fn bite() { command(:bite(@pointed_at else @works.drill.aim)) }

@@ -78,7 +78,8 @@ pub fn Works.day(self) -> Int { @now() / ticks_per_day + 1 }
 
 pub fn Works.verdict(self) -> Verdict {
   claim never panics
-  claim (result == :safe) == (@watch.is_safe() and @tower.weights == 0 and @drill.errands().is_empty())
+  claim (result == :safe)
+    == (@watch.is_safe() and @tower.weights == 0 and @drill.errands().is_empty())
   claim result != :safe or -500_000 <= @tower.lean <= 500_000
   claim (result == :fallen) == (@tower.lean <= -8_000_000 or @tower.lean >= 8_000_000)
 
@@ -90,7 +91,11 @@ pub fn Works.verdict(self) -> Verdict {
   }
 
   if @tower.has_fallen() { return :fallen }
-  if @watch.is_safe() and @tower.weights == 0 and not @drill.has_errands() { :safe } else { :leaning }
+  if @watch.is_safe() and @tower.weights == 0 and not @drill.has_errands() {
+    :safe
+  } else {
+    :leaning
+  }
 }
 
 // Where the drill would bite if it were sent to `wanted`.
@@ -105,6 +110,13 @@ pub fn Works.aim_for(self, wanted: Spot) -> Spot? {
 
   if @tower.has_fallen() or not @ground.has_room_for_spoil() { return none }
   drill.reachable(@ground, Footing.tilted(@tower.depth, @tower.lean), wanted)
+}
+
+// Where an arrow key takes a player who is pointing at `wanted`. It counts from the place that they
+// see marked, which is where the drill would bite.
+pub fn Works.nudged(self, wanted: Spot, across: Int, down: Int) -> Spot {
+  from = @aim_for(wanted) else return wanted
+  grid.spot_at(from.column + across, from.row + down) else wanted
 }
 
 // What a player can do. None of these touches the ground or the record.
