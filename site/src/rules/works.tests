@@ -96,3 +96,16 @@ test "a player who rocks the tower to and fro fills the buckets, and then can't 
   // The ground goes on settling after the last bite.
   expect open_cavities(works) == 0
 }
+
+test "the arrow keys get across a column where the sunken slab leaves nothing in reach" {
+  set_time_limit(120s)
+  var works = Works(:meadow), pointed_at = Spot { column: 102, row: 23 }
+  while works.aim_for(Spot { column: 104, row: 23 }) is not none {
+    if works.drill.is_ready() { works.obey(:bite(pointed_at)) }
+    works.step()
+  }
+
+  expect works.verdict() == :leaning and works.ground.has_room_for_spoil()
+  for _ in 0..10 { pointed_at = works.nudged(pointed_at, 2, 0) }
+  expect pointed_at.column == 122
+}
