@@ -26,6 +26,7 @@ These hold for every game on the three plots, whatever the orders. A tick is a t
 - **Weights go only on the high side,** up to six, and move only when they're ordered to. At a lean of 4° or more, each one there lessens the strain that makes the ground creep, and six don't end it. That this adds up to more days is only tested.
 - **The record gains the tower's true lean at every tick** until it falls, with its weights, and the soil of the first grain of any bite. No entry is ever changed or dropped.
 - **The ticks that the trace's line joins** run in order from the first to the latest. For any tick that's left out, one within a 300th of the history leans at least as far left, and one at least as far right. Drawing the line is only tested.
+- **A step left or right always moves the aim,** anywhere in the drill's range, even through a column that has nothing in reach. That the arrow keys take those steps is only tested.
 - **The movement and the count of calm days** are worked out rightly from the record. Printing them is only tested.
 - **Starting a game, an order and a tick never panic or hang,** short of running out of memory. That doesn't cover the engineer, the panels or the pictures, whose claims are only about calls that return.
 

@@ -113,14 +113,14 @@ pub fn Works.aim_for(self, wanted: Spot) -> Spot? {
 }
 
 // Where an arrow key takes a player who is pointing at `wanted`. It counts from the place that they
-// see marked, which is where the drill would bite.
+// see marked, which is where the drill would bite, if it can.
 pub fn Works.nudged(self, wanted: Spot, across: Int, down: Int) -> Spot {
   // Whatever has become of the ground, the keys can cross every column of the drill's range.
   claim if 62 <= wanted.column < 146 and -2 <= across <= 2 and down == 0 {
     result.column == wanted.column + across
   }
 
-  from = @aim_for(wanted) else return wanted
+  from = @aim_for(wanted) else wanted
   grid.spot_at(from.column + across, from.row + down) else wanted
 }
 
