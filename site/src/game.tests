@@ -66,3 +66,27 @@ test "the engineer orders no more once the player steps in, sends her away or st
 
   expect grains_taken(tab) == 0 and tab.is_disabled("Lift weight")
 }
+
+// A keyboard repeats a held key about 30 times a second.
+fn hold_key(tab: BrowserTab, key: Str, repeats: Int) {
+  tab.key_down(key)
+  for _ in 0..repeats {
+    wait(33ms)
+    tab.key_repeat(key)
+  }
+
+  tab.key_up(key)
+}
+
+test "holding B goes on biting, and ends when it's let go" {
+  set_time_limit(480s)
+  tab = open_game()
+  tab.press("up")
+  hold_key(tab, "b", 60)
+
+  // A bite that was already ordered is still made.
+  wait(1s)
+  taken = grains_taken(tab)
+  wait(3s)
+  expect taken > 5 and grains_taken(tab) == taken
+}
