@@ -90,3 +90,17 @@ test "holding B goes on biting, and ends when it's let go" {
   wait(3s)
   expect taken > 5 and grains_taken(tab) == taken
 }
+
+test "however long the key for a switch is held, it's switched once" {
+  set_time_limit(480s)
+  tab = open_game()
+  switches = [("e", "Call the engineer"), ("h", "Hurry")]
+  expect tab.count(css(".toolbar [aria-pressed]")) == switches.size
+  for (key, button) in switches {
+    for repeats in 0..4 {
+      before = tab.attribute(button, "aria-pressed")
+      hold_key(tab, key, repeats)
+      expect tab.attribute(button, "aria-pressed") != before
+    }
+  }
+}
