@@ -28,7 +28,17 @@ var listener = shortcuts.Listener()
 pub var shows_help = false
 
 pub fn press_key(event: KeyEvent) {
-  if @listener.press(event, commands) is some(control) { use(control) }
+  control = @listener.press(event, commands) else return
+  if not event.repeat or can_repeat(control) { use(control) }
+}
+
+// A held key repeats far faster than the drill bites, so its orders would pile up and outlast it.
+fn can_repeat(control: Control) -> Bool {
+  match control {
+    :bite => game.works.drill.is_ready()
+    :aim(_, _) | :add_weight | :lift_weight => true
+    :engineer | :hurry | :restart | :help => false
+  }
 }
 
 fn use(control: Control) {
