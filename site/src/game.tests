@@ -104,3 +104,16 @@ test "however long the key for a switch is held, it's switched once" {
     }
   }
 }
+
+test "pressing the tower that's already chosen keeps the game" {
+  set_time_limit(480s)
+  tab = open_game()
+  for tower in ["Meadow", "Harbor", "Marsh"] {
+    tab.click(tower)
+    expect grains_taken(tab) == 0
+    tab.press("b")
+    wait(1s)
+    tab.click(tower)
+    expect grains_taken(tab) == 5
+  }
+}
