@@ -117,3 +117,16 @@ test "pressing the tower that's already chosen keeps the game" {
     expect grains_taken(tab) == 5
   }
 }
+
+test "no button loses the game but Start again and the other towers" {
+  set_time_limit(480s)
+  tab = open_game()
+  tab.press("b")
+  wait(1s)
+  for button in tab.texts(css("button")) {
+    if button is "Start again" | "Harbor" | "Marsh" { continue }
+    tab.click(button)
+    if button == "Help" { tab.click("Back to the tower") }
+    expect grains_taken(tab) >= 5
+  }
+}
