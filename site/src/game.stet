@@ -27,6 +27,10 @@ pub fn start(plot: Plot) {
   (@has_engineer, @is_hurrying, @pointed_at) = (false, false, none)
 }
 
+pub fn choose(plot: Plot) {
+  if plot != @works.plot { start(plot) }
+}
+
 pub fn toggle_hurry() { @is_hurrying = not @is_hurrying }
 
 pub fn toggle_engineer() { @has_engineer = not @has_engineer }

@@ -57,7 +57,7 @@ fn use(control: Control) {
 pub view PlotPicker() {
   <div class="segmented" role="group" aria-label="Tower">
     for plot in Plot.all {
-      <button aria-pressed={plot == game.works.plot} on.click={game.start(plot)}>
+      <button aria-pressed={plot == game.works.plot} on.click={game.choose(plot)}>
         {plot.title}
       </button>
     }
