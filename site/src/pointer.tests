@@ -1,3 +1,4 @@
+// A hold belongs to the pointer that began it, and to the ground that it pressed.
 import test_tabs { BrowserTab, css, wait }
 import ./looking { open_game }
 
@@ -13,12 +14,27 @@ fn open_on_phone() -> BrowserTab {
   tab
 }
 
-test "on a phone, a finger that trembles keeps the drill under the slab as the picture slides" {
+type Upset = tremble | long_press | brush_the_sky | shift_a_thumb | lift_a_thumb
+
+test "nothing that's beside the point stops a hold, or moves it from under the slab" {
   set_time_limit(480s)
+  upset = Upset.all[each(0..5)]
   tab = open_on_phone()
-  tab.finger_down(css("#world"), far_side.0, far_side.1)
+  world = css("#world")
+  if upset is :shift_a_thumb | :lift_a_thumb { tab.finger_down(world, 20.0, 400.0, finger: 2) }
+  tab.finger_down(world, far_side.0, far_side.1)
   wait(2s)
-  tab.finger_move(css("#world"), far_side.0 + 0.5, far_side.1)
+  match upset {
+    :tremble => tab.finger_move(world, far_side.0 + 0.5, far_side.1)
+    :long_press => tab.fire_event(world, "contextmenu")
+    :brush_the_sky => {
+      tab.finger_down(world, 20.0, 400.0, finger: 2)
+      tab.finger_up(finger: 2)
+    }
+    :shift_a_thumb => tab.finger_move(world, 20.0, 380.0, finger: 2)
+    :lift_a_thumb => tab.finger_up(finger: 2)
+  }
+
   wait(8s)
   expect tab.texts(css(".figure"))[0].starts_with("6.")
 }
