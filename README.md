@@ -53,6 +53,6 @@ It's all in site/src.
 
 - **rules/** has the world, with no drawing. Start with works.stet, which puts the parts together. ground.stet is the only module that can move a grain, and watch.stet decides what's safe.
 - **picture/** draws it, and never changes it. Start with scene.stet. There are no images: the sky, the rock, the grains and the tower each have a shader, and the small things are sketched from rounded boxes.
-- **panels/** has the readings and the buttons, game.stet has the page's state, and app.stet runs the frames.
+- **panels/** has the readings and the buttons, game.stet has the page's state, pointer.stet follows the mouse and the fingers, and app.stet runs the frames.
 
 The page uses Stet's look, icons, dialog, tooltips and shortcuts. It leaves out tabs, because their arrow keys would throw away a game in progress, and toasts, because the advice has to stay for as long as it's true.

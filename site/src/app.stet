@@ -2,13 +2,11 @@
 import browser
 import gpu
 import graphics
-import shading { vec2 }
 import ./game
 import ./panels/controls { PlotPicker, Toolbar }
 import ./panels/readings { Readings }
-import ./picture/rig { Rig }
 import ./picture/scene { Scene }
-import ./picture/view { View }
+import ./pointer
 import ./rules/works
 
 // The drill is only ever sent by the player, or by the engineer whom they called.
@@ -66,12 +64,6 @@ fn fitted(element: HTMLCanvasElement?) -> HTMLCanvasElement? {
   canvas
 }
 
-fn point(event: PointerEvent) {
-  size = vec2(F32(max(event.width, 1.0)), F32(max(event.height, 1.0)))
-  shown = View.whole(size, Rig.of(game.works.drill, game.tick_part).side)
-  game.point_at(shown.spot_at(vec2(F32(event.x), F32(event.y)) / size))
-}
-
 view Page() {
   <main class="light" on.keydown={controls.press_key(event)}>
     <canvas
@@ -79,14 +71,11 @@ view Page() {
       role="img"
       aria-label="A leaning tower, and a cutaway of the sand and clay beneath it."
       on.mount={@screen = element}
-      on.pointerdown={
-        point(event)
-        if event.button == 0 { game.press() }
-      }
-      on.pointermove={point(event)}
-      on.pointerup={game.release()}
-      on.pointercancel={game.release()}
-      on.pointerleave={game.point_at(none)}
+      on.pointerdown={pointer.press(event)}
+      on.pointermove={pointer.move(event)}
+      on.pointerup={pointer.release(event)}
+      on.pointercancel={pointer.release(event)}
+      on.pointerleave={pointer.leave(event)}
     ></canvas>
     <section class="panel logbook">
       <h1>"Ease the Tower Back"</h1>
