@@ -1,12 +1,8 @@
 // The drill bites only when the player or the engineer sends it. These read that from the tally.
 import test_tabs { BrowserTab, css, wait }
-import ./looking { open_game, tap_at }
+import ./looking { grains_taken, open_game, tap_at }
 
 with test_tabs
-
-fn grains_taken(tab: BrowserTab) -> Int {
-  tab.texts(css(".tally"))[0].words().list()[5].to_int() else panic("the tally has changed")
-}
 
 test "nothing is taken by hovering, by aiming with the keys, or by a press in the sky" {
   set_time_limit(480s)

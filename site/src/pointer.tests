@@ -1,6 +1,6 @@
 // A hold belongs to the pointer that began it, and to the ground that it pressed.
 import test_tabs { BrowserTab, css, wait }
-import ./looking { open_game }
+import ./looking { grains_taken, open_game }
 
 with test_tabs
 
@@ -37,4 +37,14 @@ test "nothing that's beside the point stops a hold, or moves it from under the s
 
   wait(8s)
   expect tab.texts(css(".figure"))[0].starts_with("6.")
+}
+
+test "a mouse's hold ends at the browser's menu, which may swallow the release" {
+  set_time_limit(480s)
+  tab = open_game()
+  looking.point_at(tab, -24.5, 10.5)
+  tab.pointer_down()
+  tab.fire_event(css("#world"), "contextmenu")
+  wait(3s)
+  expect grains_taken(tab) == 5
 }
