@@ -76,6 +76,7 @@ view Page() {
       on.pointerup={pointer.release(event)}
       on.pointercancel={pointer.release(event)}
       on.pointerleave={pointer.leave(event)}
+      on.contextmenu={pointer.yield_to_menu()}
     ></canvas>
     <section class="panel logbook">
       <h1>"Ease the Tower Back"</h1>

@@ -7,7 +7,7 @@ import ./rules/grid { Spot }
 
 // A narrow picture slides along with the rig. So a pointer that's down goes by where the rig was
 // when it pressed, which keeps its aim on the same ground.
-data Hold { pointer_id: Int, rig_side: F32 }
+data Hold { pointer_id: Int, is_mouse: Bool, rig_side: F32 }
 
 var hold: Hold? = none
 
@@ -17,7 +17,12 @@ pub fn press(event: PointerEvent) {
   if is_bystander(event) and spot is none { return }
   game.point_at(spot)
   if event.button != 0 { return }
-  @hold = Hold { pointer_id: event.id, rig_side: rig_side() }
+  @hold = Hold {
+    pointer_id: event.id,
+    is_mouse: not (event.touch or event.pen),
+    rig_side: rig_side(),
+  }
+
   game.press()
 }
 
@@ -28,7 +33,16 @@ pub fn move(event: PointerEvent) {
 }
 
 pub fn release(event: PointerEvent) {
-  if is_bystander(event) { return }
+  if not is_bystander(event) { let_go() }
+}
+
+// The browser's menu may swallow a mouse's release. A finger calls for a menu just by holding
+// still, so its hold goes on.
+pub fn yield_to_menu() {
+  if @hold?.is_mouse == true { let_go() }
+}
+
+fn let_go() {
   @hold = none
   game.release()
 }

@@ -48,3 +48,18 @@ test "a mouse's hold ends at the browser's menu, which may swallow the release" 
   wait(3s)
   expect grains_taken(tab) == 5
 }
+
+test "a finger's hold ends when it's lifted or interrupted, and leaves the mouse free to aim" {
+  set_time_limit(480s)
+  tab = open_game()
+  (x, y) = looking.pixel_for(-24.5, 10.5)
+  tab.finger_down(css("#world"), x, y)
+  if each(true, false) { tab.finger_up() } else { tab.cancel_touch() }
+  looking.point_at(tab, -20.5, 24.5)
+  wait(3s)
+  expect grains_taken(tab) == 5 and tab.has_text(css(".advice"), "Take small bites")
+
+  tab.press("b")
+  wait(1s)
+  expect tab.has_text(css(".advice"), "Cavities are still open in the clay.")
+}
