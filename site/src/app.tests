@@ -260,6 +260,15 @@ test "on a phone, the panels fit, the buckets are in view, and a touch lands und
   expect is_clay(tab.color_at(css("#world"), 66.0, 515.0))
 }
 
+test "on a phone that's held sideways, the loupe doesn't cover the advice" {
+  set_time_limit(480s)
+  tab = open_game()
+  tab.resize(667, 320)
+  advice = tab.bounding_box(css(".advice"))
+  expect not tab.is_visible(css("#loupe"))
+    or tab.bounding_box(css("#loupe")).y >= advice.y + advice.height
+}
+
 test "without a GPU, the page says what it needs" {
   tab = open_tab("/")
   wait(1s)
