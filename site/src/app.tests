@@ -1,9 +1,11 @@
-import test_tabs { becomes_true, css, open_tab, wait }
+import shading { vec2 }
+import test_tabs { BoundingBox, BrowserTab, becomes_true, css, open_tab, wait }
 import ./looking {
   color_at, draw_frames, color_on_trace, is_brass, is_clay, is_green, is_ink, is_dark, is_white,
   point_at, is_grass, is_marble, is_metal, is_red, is_rock, is_sand, is_sky, is_yellow, open_game,
   tap_at,
 }
+import ./picture/view { View }
 
 with test_tabs
 
@@ -260,13 +262,46 @@ test "on a phone, the panels fit, the buckets are in view, and a touch lands und
   expect is_clay(tab.color_at(css("#world"), 66.0, 515.0))
 }
 
-test "on a phone that's held sideways, the loupe doesn't cover the advice" {
+fn are_apart(a: BoundingBox, b: BoundingBox) -> Bool {
+  a.x + a.width <= b.x or b.x + b.width <= a.x or a.y + a.height <= b.y or b.y + b.height <= a.y
+}
+
+fn expect_room_for_everything(tab: BrowserTab, width: Int, height: Int) {
+  tab.resize(width, height)
+  boxes = [".logbook", ".recorder", ".toolbar"].map(panel => tab.bounding_box(css(panel)))
+  for k, box in boxes {
+    expect 0.0 <= box.x <= F64(width) - box.width and 0.0 <= box.y <= F64(height) - box.height
+    expect boxes[..k].all(other => are_apart(box, other))
+  }
+
+  if tab.is_visible(css("#loupe")) { expect are_apart(tab.bounding_box(css("#loupe")), boxes[0]) }
+
+  // Pointing fails if a panel is in the way.
+  shown = View.whole(vec2(F32(width), F32(height)), -1)
+  for x in [-24, 24] {
+    at = (vec2(F32(x), 14) - shown.camera.top_left) / shown.pixel
+    tab.point_at(css("#world"), F64(at.x), F64(at.y))
+  }
+}
+
+test "from a phone to a desktop, no panel covers another, or the ground under the slab" {
   set_time_limit(480s)
   tab = open_game()
-  tab.resize(667, 320)
-  advice = tab.bounding_box(css(".advice"))
-  expect not tab.is_visible(css("#loupe"))
-    or tab.bounding_box(css("#loupe")).y >= advice.y + advice.height
+
+  // The logbook is at its tallest with the introduction, or with the button for the next tower.
+  if each(false, true) {
+    tab.press("e")
+    tab.press("h")
+    expect becomes_true(30s, () => tab.is_visible("On to the harbor"))
+  }
+
+  for (long, short) in [
+    (568, 320), (667, 320), (740, 360), (844, 390), (800, 424), (640, 480), (700, 600), (1024, 768),
+    (1920, 1080),
+  ] {
+    expect_room_for_everything(tab, long, short)
+    expect_room_for_everything(tab, short, long)
+  }
 }
 
 test "without a GPU, the page says what it needs" {
