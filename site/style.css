@@ -94,15 +94,29 @@ main {
 .help ul { padding-left: 1.2em; }
 .help .shortcuts { margin-block: 1em; }
 
-/* In an upright window, the two panels share the top. picture/view.stet leaves room for them. */
-@media (max-aspect-ratio: 9/8) {
-  main { font-size: clamp(11px, min(1.45vh, 3vw), 20px); }
-  .logbook { top: 0.6em; left: 0.6em; width: min(66% - 0.9em, 26em); padding: 0.7em; gap: 0.45em; }
+/* The panels are tighter in an upright window, or a very short one. */
+@media (max-aspect-ratio: 9/8), (max-height: 420px) {
+  .logbook { top: 0.6em; left: 0.6em; padding: 0.7em; gap: 0.45em; }
   .logbook h1 { font-size: 1.2em; }
   .figure { font-size: 1.35em; }
   .advice { min-height: 2.7em; padding-top: 0.3em; }
-  .recorder { top: 0.6em; right: 0.6em; width: min(34% - 0.9em, 13em); padding: 0.5em; }
+  .recorder { top: 0.6em; right: 0.6em; padding: 0.5em; }
   .recorder figcaption { font-size: 0.9em; }
+}
+
+/* A phone that's held sideways has no room for the loupe below the logbook. */
+@media (max-height: 420px) {
+  #loupe { display: none; }
+  .logbook { width: 19em; }
+  .recorder { width: 14em; }
+  #trace { height: 13em; }
+}
+
+/* In an upright window, the two panels share the top. picture/view.stet leaves room for them. */
+@media (max-aspect-ratio: 9/8) {
+  main { font-size: clamp(11px, min(1.45vh, 3vw), 20px); }
+  .logbook { width: min(66% - 0.9em, 26em); }
+  .recorder { width: min(34% - 0.9em, 13em); }
   .axis span:nth-child(2), .key { display: none; }
   #trace { height: 15em; }
 }

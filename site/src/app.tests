@@ -282,6 +282,9 @@ fn expect_room_for_everything(tab: BrowserTab, width: Int, height: Int) {
     at = (vec2(F32(x), 14) - shown.camera.top_left) / shown.pixel
     tab.point_at(css("#world"), F64(at.x), F64(at.y))
   }
+
+  // This leaves the pointer where the next window won't move from under it.
+  tab.point_at(css("#world"), 1.0, 1.0)
 }
 
 test "from a phone to a desktop, no panel covers another, or the ground under the slab" {
