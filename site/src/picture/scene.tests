@@ -1,7 +1,28 @@
-test "a fallen tower stays down when its scene is made again, as it is after the GPU is lost" {
-  var job = Works(:marsh)
-  while not job.tower.has_fallen() { job.step() }
-  var scene = Scene(job)
-  scene.follow(job, 0.05, 0.0)
-  expect scene.ruin is some(ruin) and ruin.blocks().all(block => block.at.y > -32)
+import ../rules/engineer
+import ../rules/plots { Plot }
+import ../rules/works { Verdict }
+
+test "a scene that's made again, as it is after the GPU is lost, replays nothing" {
+  set_time_limit(120s)
+  (plot, ending) =
+    each((Plot.marsh, Verdict.fallen), (Plot.meadow, Verdict.safe), (Plot.harbor, Verdict.leaning))
+  var job = Works(plot), kept = Scene(job)
+  job.obey(:add_weight)
+  for _ in 0..110 * ticks_per_day {
+    if ending == :safe and engineer.next_command(job) is some(command) { job.obey(command) }
+
+    // This has the auger in the ground when the tower falls.
+    if ending == :fallen { job.obey(:bite(works.under_edge(:right))) }
+    job.step()
+    kept.follow(job, 0.05, 0.0)
+  }
+
+  var remade = Scene(job)
+  remade.follow(job, 0.05, 0.0)
+  expect job.verdict() == ending
+  expect blocks_aloft(remade) == blocks_aloft(kept)
+  expect (remade.crowd, remade.rig, remade.weights) == (kept.crowd, kept.rig, kept.weights)
 }
+
+// This is none while the tower stands.
+fn blocks_aloft(scene: Scene) -> Int? { scene.ruin?.blocks().count(block => block.at.y < -32) }
