@@ -25,6 +25,9 @@ import ./view { View, center_of }
 const red_flag = srgb(0xe03828)
 const green_flag = srgb(0x28c060)
 
+// This is long enough for the crowd to leave, or for the dust of a fall to settle.
+const days_to_play_out = 12.0
+
 // `time` is in days. It goes on after a fall, when the works' own clock has stopped.
 // `grains_tick` is the tick at which the grains were last brought up to date.
 pub type Scene {
@@ -41,7 +44,7 @@ pub type Scene {
 }
 
 pub fn Scene.new(works: Works) -> Scene {
-  Scene {
+  var scene = Scene {
     time: F64(works.now()) / F64(ticks_per_day),
     grains: Grains(works.ground),
     rig: Rig.of(works.drill, 0.0),
@@ -49,6 +52,11 @@ pub fn Scene.new(works: Works) -> Scene {
     pendulum: Pendulum(Stance.of(works.tower).angle),
     loupe_at: center_of(works.drill.aim),
   }
+
+  // A scene is made again if the GPU is lost, and mustn't replay what has already happened.
+  scene.crowd.follow(works, days_to_play_out)
+  if works.tower.has_fallen() { scene.follow(works, days_to_play_out, 0.0) }
+  scene
 }
 
 pub fn Scene.follow(edit self, works: Works, days: F64, tick_part: F64) {
