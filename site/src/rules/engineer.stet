@@ -12,6 +12,9 @@ const near_enough = degree / 4
 
 // She makes one decision every half day.
 pub fn next_command(job: Works) -> Command? {
+  claim never panics
+  claim terminates
+
   if job.now() % (ticks_per_day / 2) != 0 { return none }
   if weights_command(job) is some(command) { return command }
   expected = lean_at_rest(job.ground)
@@ -32,6 +35,8 @@ fn weights_command(job: Works) -> Command? {
 fn lean_at_rest(soil: Ground) -> Int {
   var lean = Footing.on(soil).lean()
   for index, cell in soil.cells {
+    invariant -(350 + index) * degree <= lean <= (350 + index) * degree
+
     if cell is :cavity(_) {
       lean += footing.turn_for_one_grain(grid.spot_of(index).column)
     }

@@ -49,6 +49,8 @@ pub fn Footing.underside(self, column: Column) -> F64 { @depth + @slope * offset
 
 // How the lean changes when a column loses one grain.
 pub fn turn_for_one_grain(column: Column) -> Int {
+  claim -degree <= result <= degree
+
   if is_beneath(column) { (offset_of(column) / spread * radian).to_int_clamped() } else { 0 }
 }
 

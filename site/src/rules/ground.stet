@@ -71,6 +71,10 @@ pub fn Ground.top(self, column: Column) -> Int {
     if spot.column == column and spot.row < result { @at(spot) == :air }
   }
 
+  claim every spot: Spot {
+    if spot.column == column and spot.row == result { @at(spot) != :air }
+  }
+
   for row in 0..grid.rows {
     if @at(Spot { column, row }) is not :air { return row }
   }
@@ -104,6 +108,7 @@ pub fn Ground.exchange(edit self, a: Spot, b: Spot) {
 // A cavity that has reached the surface becomes open air. Any other cell is left as it is.
 pub fn Ground.vent(edit self, spot: Spot) {
   claim has_same_books(self, old self)
+  claim @at(spot) == if old @at(spot) is :cavity(_) { Cell.air } else { old @at(spot) }
 
   if @at(spot) is :cavity(_) { @cells[spot.index()] = :air }
 }

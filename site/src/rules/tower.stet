@@ -67,6 +67,10 @@ pub spec fn with_one_less(weights: Int) -> Int {
   if weights > 0 { weights - 1 } else { min(weights + 1, 0) }
 }
 
+pub spec fn differs_only_in_weights(a: Tower, b: Tower) -> Bool {
+  identical(a, Tower { ..b, weights: a.weights })
+}
+
 pub fn Tower.add_weight(edit self) {
   if @can_add_weight() { @weights += grid.sign_of(@high_side()) }
 }

@@ -31,6 +31,32 @@ test "weights at least double a tower's time, but don't save it" {
   expect six.1 * plot.lean > 0
 }
 
+// Eases the meadow's tower to about this lean, stacks six weights on it, and lets it settle.
+fn weighted_at(lean: Int) -> Works {
+  var job = Works(:meadow)
+  while job.tower.lean > lean {
+    job.obey(:bite(grid.Spot { column: 80, row: 14 }))
+    for _ in 0..60 { job.step() }
+  }
+
+  for _ in 0..6 { job.obey(:add_weight) }
+  for _ in 0..600 { job.step() }
+  job
+}
+
+test "six weights hold a tower still at 3°, and drag one at 1° over the other way" {
+  set_time_limit(120s)
+  var held = weighted_at(3 * degree), dragged = weighted_at(degree)
+  lean = held.tower.lean
+  expect lean > 2 * degree and dragged.tower.lean > 0
+  for _ in 0..10_000 {
+    held.step()
+    dragged.step()
+  }
+
+  expect held.tower.lean == lean and dragged.tower.lean < 0
+}
+
 test "up to six weights go on the high side, and come off again" {
   (plot, full_stack) = each((Plot.meadow, -6), (Plot.harbor, 6))
   var tower = Tower(plot.ground(), 0)

@@ -139,6 +139,9 @@ pub fn Works.obey(edit self, command: Command) {
       :lift_weight => tower.with_one_less(old @tower.weights)
     }
 
+  // No order wipes out the strain that has built up, or firms the ground.
+  claim tower.differs_only_in_weights(@tower, old @tower)
+
   // Only an order to bite sends the drill anywhere, and that's to the place that was aimed at.
   claim if command is :bite(wanted)
       and (old self).aim_for(wanted) is some(aim)
