@@ -39,7 +39,7 @@ The compiler also checks that the page saves nothing, and that only two of its f
 - The engineer saves all three towers, which then stay still.
 - The drill passes under the slab, even if that has sunk since the order was given.
 - A press or a key sends the drill to the right place, and hovering doesn't send it. A hold ends when it's let go, and the engineer stops when the player steps in.
-- The page's figures, its advice and its pictures. Tests look for the tower, each grain, a cavity, the spoil, the rig and its auger, the weights, the pendulum, the trace with its dots for sand and clay, the loupe, the rubble and some of the scenery. The swifts, the weather, the dust and the fireworks have only been looked at by eye, and nothing has been run on a real GPU.
+- The page's figures, its advice and its pictures. Tests look for the tower, each grain, a cavity, the spoil, the rig and its auger, the weights, the pendulum, the trace with its dots for sand and clay, the loupe, the rubble and some of the scenery. The swifts, the weather, the dust and the fireworks are tested only for when and where they're sketched, and nothing has been run on a real GPU.
 
 ## Choices that the brief left open
 - A tower that's held by weights or still being drilled isn't counted as calm, and the verdict waits for any bite that's been ordered. The watch is a day longer than the slowest cavity, so it can't end with one open.

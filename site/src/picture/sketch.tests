@@ -11,3 +11,8 @@ pub fn color_on(sketch: Sketch, at: Vec2) -> Rgb? {
 
   top.color.rgb()
 }
+
+// The middle of each shape that isn't wholly clear.
+pub fn visible_places(sketch: Sketch) -> List<Vec2> {
+  sketch.shapes.filter(shape => shape.color.a > 0).map(shape => shape.center)
+}
