@@ -1,6 +1,6 @@
 # Ease the Tower Back
 
-A tower leans on a bed of about 7,400 grains of sand and clay, and creeps a little further each day. Draw a few grains from under its high side, and it eases back as the cavities close. That takes a day or two in sand and up to 20 days in clay, so anyone who drills until the tower looks straight will see it go on and tip the other way. At 8° it falls. A day lasts a second, and the seasons turn while you work.
+A tower leans on a bed of about 7,400 grains of sand and clay, and creeps a little further each day. Draw a few grains from under its high side, and it eases back as the cavities close. That takes a day or two in sand and up to 20 days in clay, so anyone who keeps biting fresh clay until the tower looks straight will see it go on and tip the other way. At 8° it falls. A day lasts a second, and the seasons turn while you work.
 
 - **Press the ground** to slide the drill in and take a bite, or hold to go on biting. The arrow keys aim too, and B bites.
 - **Add weights** on the high side to slow the creep.
@@ -13,6 +13,15 @@ It's written in Stet, and needs a browser with WebGPU.
     stet run     # serves it at http://127.0.0.1:8080
     stet prove   # proves the claims
     stet test    # takes a few minutes, as the page's tests draw on an emulated GPU
+
+## Questions for the owner
+The brief doesn't settle these, so each is left as it was built.
+
+- **Should holding the drill at one place in clay count as impatience?** The drill finds only its own cavities there, so it's paced by the clay. Holding until the meadow's or the harbor's tower looks straight can take 120 to 250 days, and ends safe. The drill could move on to fresh clay, and would then overshoot.
+- **Should weights only ever buy time?** Six hold a tower still for good at 3°, and drag one that's under 1° over the other way until it falls, though the advice warns once it has crossed. Their pull could be capped, so that they only slow the creep.
+- **Should a bite with any clay in it be marked as clay?** The trace goes by the middle grain, so a yellow dot can hide three grains of clay that have weeks to settle. Of the marsh's 168 places that give a yellow dot, 164 take clay too.
+- **Should a game be harder to lose?** Start again and the other towers' buttons don't ask first, and a reload starts afresh.
+- **Should full buckets end the game?** A tower that's then resting between 0.5° and 1° stands for ever, with no verdict, unless weights are used to drag it.
 
 ## What's proved
 These hold for every game on the three plots, whatever the orders. A tick is a twentieth of a day.
@@ -34,11 +43,14 @@ The compiler also checks that the page saves nothing, and that only two of its f
 
 ## What's only tested
 - The ground comes to rest, flat under the slab and with no steep banks. The tower settles on it, and a bite under the high side eases the lean.
-- Haste in clay tips the tower the other way, and the same haste in sand doesn't.
+- Hasty bites at many places in clay tip the tower the other way, and the same haste in sand doesn't.
 - Left alone, each tower falls. On all three plots, one weight buys time, and a full stack at least doubles its time and doesn't save it.
 - The engineer saves all three towers, which then stay still.
-- The drill passes under the slab, even if that has sunk since the order was given.
-- A press or a key sends the drill to the right place, and hovering doesn't send it. A hold ends when it's let go, and the engineer stops when the player steps in.
+- The drill passes under the slab, even if that has sunk a little since the order was given. After many bites in clay, an order that has waited its turn can graze the slab's corner.
+- A press or a key sends the drill to the right place, and hovering doesn't send it. The engineer stops when the player steps in.
+- A hold, by pointer or by B, makes at most the bite that's already ordered once it's let go. It keeps to its ground while a phone's picture slides, or another finger touches the sky.
+- Only starting again or going to another tower loses a game. Losing the GPU doesn't, and replays nothing.
+- From a phone to a desktop, either way up, no panel covers another or the ground just under the slab.
 - The page's figures, its advice and its pictures. Tests look for the tower, each grain, a cavity, the spoil, the rig and its auger, the weights, the pendulum, the trace with its dots for sand and clay, the loupe, the rubble and some of the scenery. The swifts, the weather, the dust and the fireworks are tested only for when and where they're sketched, and nothing has been run on a real GPU.
 
 ## Choices that the brief left open
