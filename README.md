@@ -14,14 +14,19 @@ It's written in Stet, and needs a browser with WebGPU.
     stet prove   # proves the claims
     stet test    # takes a few minutes, as the page's tests draw on an emulated GPU
 
-## Questions for the owner
-The brief doesn't settle these, so each is left as it was built.
-
-- **Should holding the drill at one place in clay count as impatience?** The drill finds only its own cavities there, so it's paced by the clay. Holding until the meadow's or the harbor's tower looks straight can take 120 to 250 days, and ends safe. The drill could move on to fresh clay, and would then overshoot.
-- **Should weights only ever buy time?** Six hold a tower still for good at 3°, and drag one that's under 1° over the other way until it falls, though the advice warns once it has crossed. Their pull could be capped, so that they only slow the creep.
-- **Should a bite with any clay in it be marked as clay?** The trace goes by the middle grain, so a yellow dot can hide three grains of clay that have weeks to settle. Of the marsh's 168 places that give a yellow dot, 164 take clay too.
-- **Should a game be harder to lose?** Start again and the other towers' buttons don't ask first, and a reload starts afresh.
-- **Should full buckets end the game?** A tower that's then resting between 0.5° and 1° stands for ever, with no verdict, unless weights are used to drag it.
+## Rules that the owner has settled
+- **Holding the drill at one place in clay is paced by the clay.** The drill finds only its own cavities there, and doesn't move on by itself.
+- **Weights aren't capped.** They can hold a tower, draw it upright or drag it over.
+- **Start again and the other towers' buttons don't ask first,** and a reload starts afresh.
+- **The auger may graze a slab that has sunk since the order.**
+- **Full buckets don't end the game.** While the tower stands and leans more than 0.5°, the advice is then the first of these that applies:
+  1. If weights are on the low side, to lift them. It says that however full the buckets are.
+  2. If the lean is over 7° and a weight can be added, to add weights.
+  3. If any cavity is open, that the drill can take no more.
+  4. If the lean is 1° or less, that weights can still draw it upright.
+  5. Otherwise, to start again. That button is highlighted for as long as this shows, as it is after a fall.
+- **A bite is marked as clay if any grain that it took was clay,** and as sand only if all were sand. One that takes nothing has no dot.
+- **In every window from 568×320 to a desktop, either way up,** the whole tower is in view, and so is each grain in the drill's range, down to the rock, where it takes a press.
 
 ## What's proved
 These hold for every game on the three plots, whatever the orders. A tick is a twentieth of a day.
@@ -55,7 +60,6 @@ The compiler also checks that the page saves nothing, and that only two of its f
 
 ## Choices that the brief left open
 - A tower that's held by weights or still being drilled isn't counted as calm, and the verdict waits for any bite that's been ordered. The watch is a day longer than the slowest cavity, so it can't end with one open.
-- A bite that takes both soils is marked on the trace as its first grain's, which is the middle one if there's a grain there.
 - The buckets hold 480 grains, and the drill stops when they're full.
 - The drill is straight and has to clear the slab, so a press that's out of reach goes to the nearest column that isn't, and then up or down it.
 - The days stop while the help is open. Nothing is saved between visits.
