@@ -62,3 +62,54 @@ test "the advice and the tally say when the buckets are full" {
   expect advice_after(edit job, 21) == "The buckets are full, so the drill can take no more."
   expect tally(job.ground) == "6,959 in the ground + 480 in buckets = 7,439"
 }
+
+// Wastes its bites on both sides of the middle, which keeps the tower near this lean.
+fn with_full_buckets(lean: Int) -> Works {
+  var job = Works(:meadow, seed: 3)
+  bite_until(
+    edit job,
+    now => Spot {
+      column: (if now.tower.lean > lean { 93 } else { 107 }) + now.now() % 7,
+      row: 20 + now.now() % 23,
+    },
+    now => now.ground.spoil.size == 480,
+  )
+  job
+}
+
+test "with full buckets, weights draw a resting tower upright, and the advice says to lift them" {
+  set_time_limit(120s)
+  var job = with_full_buckets(-730_000)
+  rested = advice_after(edit job, 21)
+  expect degrees(job.tower.lean, 2) == "0.73°" and way(job.tower.lean) == "left"
+
+  for _ in 0..6 { job.obey(:add_weight) }
+  while job.tower.lean < -degree / 2 { job.step() }
+  while job.tower.lean <= degree / 2 {
+    expect advice(job) == "It's upright. Lift the weights off, so that it stands by itself."
+    job.step()
+  }
+
+  while job.verdict() != :fallen {
+    expect advice(job) == "The weights are on the low side now. Lift them off!"
+    job.step()
+  }
+
+  expect rested == "The buckets are full. Weights can still draw it slowly upright."
+}
+
+test "with full buckets and a steep lean, the advice is to start again, or past 7° to buy time" {
+  set_time_limit(120s)
+  start_again = "The buckets are full, and it still leans. Start again, with fewer bites."
+  var job = with_full_buckets(-5 * degree)
+  while job.tower.lean > -6_500_000 { job.step() }
+  at_six_and_a_half = advice(job)
+
+  while job.tower.lean > -7_120_000 { job.step() }
+  for _ in 0..6 {
+    expect advice(job) == "It will fall at 8°. Add weights to buy time!"
+    job.obey(:add_weight)
+  }
+
+  expect advice(job) == start_again and at_six_and_a_half == start_again
+}
