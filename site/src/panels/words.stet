@@ -34,6 +34,20 @@ pub fn days_watched(job: Works) -> Int {
 }
 
 pub fn advice(job: Works) -> Text {
+  spec lean = job.tower.lean
+  spec weights = job.tower.weights
+  spec is_leaning = 500_000 < lean.abs() < 8_000_000
+  spec is_dragged_over = (lean > 0 and weights > 0) or (lean < 0 and weights < 0)
+
+  // The harm would be to keep quiet about a danger that the player can do something about.
+  claim if is_leaning and is_dragged_over {
+    result == "The weights are on the low side now. Lift them off!"
+  }
+
+  claim if is_leaning and lean.abs() > 7_000_000 and not is_dragged_over and weights.abs() < 6 {
+    result == "It will fall at 8°. Add weights to buy time!"
+  }
+
   match job.verdict() {
     :fallen => "The tower has fallen. It stood for {job.day().with_noun("day", "days")}."
     :safe => "Declared safe! It took {job.ground.spoil.size.with_noun("grain", "grains")}."
