@@ -206,6 +206,7 @@ test "left alone, the marsh tower falls in a heap on its low side, and can be pu
   tab.click("Hurry")
   expect becomes_true(15s, () => tab.has_text(css(".advice"), "The tower has fallen."))
   expect tab.texts(css(".figure"))[0].starts_with("8.0") and tab.is_disabled("Add weight")
+  expect tab.texts(css(".urged")) == ["Start again"]
 
   wait(12s)
   draw_frames(tab)
@@ -216,6 +217,29 @@ test "left alone, the marsh tower falls in a heap on its low side, and can be pu
   tab.click("Start again")
   draw_frames(tab)
   expect not is_sky(color_at(tab, 10.0, -50.0)) and is_grass(color_at(tab, 70.0, -3.0))
+}
+
+test "once the buckets are full and the tower still leans, Start again is highlighted" {
+  set_time_limit(480s)
+  tab = open_game()
+  tab.click("Hurry")
+
+  // This wastes its bites on both sides, which keeps the lean at about 3°.
+  for k in 0..400 {
+    if looking.grains_taken(tab) == 480 { break }
+    side = if tab.texts(css(".figure"))[0] > "3" { -1.0 } else { 1.0 }
+    tap_at(tab, side * F64(4 + k % 7), F64(10 + k % 23))
+    wait(400ms)
+  }
+
+  expect tab.texts(css(".advice")) == ["The buckets are full, so the drill can take no more."]
+  expect tab.count(css(".urged")) == 0
+
+  expect becomes_true(6s, () => tab.has_text(css(".advice"), "Start again, with fewer bites."))
+  expect tab.texts(css(".urged")) == ["Start again"]
+
+  tab.click("Start again")
+  expect tab.count(css(".urged")) == 0
 }
 
 test "each plot has its own landmark and season, and the harbor's lamps are lit in winter" {

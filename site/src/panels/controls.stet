@@ -6,6 +6,7 @@ import widgets/shortcuts { Command }
 import widgets/tooltips
 import ../game
 import ../rules/plots { Plot }
+import ./words
 
 type Control = add_weight | lift_weight | engineer | hurry | restart | help | bite | aim(Int, Int)
 
@@ -101,7 +102,7 @@ pub view Toolbar() {
       label="Start again"
       icon={icons.rotate_ccw}
       data-tip="Put every grain back"
-      class.urged={@has_fallen}
+      class.urged={words.urges_restart(game.works)}
       on.click={use(:restart)}
     />
     <Tool

@@ -48,6 +48,21 @@ pub fn advice(job: Works) -> Text {
     result == "It will fall at 8°. Add weights to buy time!"
   }
 
+  // If neither warning is due, a player with full buckets is told what's left to do.
+  claim if is_leaning
+      and job.ground.spoil.size == 480
+      and not is_dragged_over
+      and (lean.abs() <= 7_000_000 or weights.abs() == 6) {
+    result
+      == if any cell in job.ground.cells { cell is :cavity(_) } {
+        "The buckets are full, so the drill can take no more."
+      } else if lean.abs() <= 1_000_000 {
+        "The buckets are full. Weights can still draw it slowly upright."
+      } else {
+        "The buckets are full, and it still leans. Start again, with fewer bites."
+      }
+  }
+
   match job.verdict() {
     :fallen => "The tower has fallen. It stood for {job.day().with_noun("day", "days")}."
     :safe => "Declared safe! It took {job.ground.spoil.size.with_noun("grain", "grains")}."
@@ -73,15 +88,12 @@ fn while_upright(job: Works) -> Text {
 
 fn while_leaning(job: Works) -> Text {
   (tower, high_side) = (job.tower, job.tower.high_side().name)
-  if not job.ground.has_room_for_spoil() {
-    return "The buckets are full, so the drill can take no more."
-  }
-
   if tower.weights * tower.lean > 0 { return "The weights are on the low side now. Lift them off!" }
   if tower.lean.abs() > 7 * degree and tower.can_add_weight() {
     return "It will fall at 8°. Add weights to buy time!"
   }
 
+  if not job.ground.has_room_for_spoil() { return with_buckets_full(job) }
   if job.ground.spoil.is_empty() { return introduction(job.plot) }
   if job.ground.cells.any(is_cavity_in_clay) {
     return "Cavities are still open in the clay. The tower will move when they close."
@@ -89,6 +101,25 @@ fn while_leaning(job: Works) -> Text {
 
   if tower.lean * job.plot.lean < 0 { return "Too far! The high side is on the {high_side} now." }
   "Take small bites from under the {high_side} side, and watch the pendulum."
+}
+
+fn with_buckets_full(job: Works) -> Text {
+  if job.ground.cells.any(cell => cell is :cavity(_)) {
+    return "The buckets are full, so the drill can take no more."
+  }
+
+  if job.tower.lean.abs() <= degree {
+    return "The buckets are full. Weights can still draw it slowly upright."
+  }
+
+  advice_to_start_again
+}
+
+const advice_to_start_again =
+  "The buckets are full, and it still leans. Start again, with fewer bites."
+
+pub fn urges_restart(job: Works) -> Bool {
+  job.tower.has_fallen() or advice(job) == advice_to_start_again
 }
 
 fn is_cavity_in_clay(cell: Cell) -> Bool {

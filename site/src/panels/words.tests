@@ -47,22 +47,6 @@ test "the advice follows a tower that's drilled too far, with a weight left on" 
   expect advice_after(edit job, 21) == "Too far! The high side is on the right now."
 }
 
-test "the advice and the tally say when the buckets are full" {
-  var job = Works(:meadow)
-
-  // This wastes its bites on both sides, which keeps the lean at about 3°.
-  bite_until(
-    edit job,
-    now => Spot {
-      column: (if now.tower.lean > 3 * degree { 93 } else { 107 }) + now.now() % 7,
-      row: 20 + now.now() % 23,
-    },
-    now => now.ground.spoil.size == 480,
-  )
-  expect advice_after(edit job, 21) == "The buckets are full, so the drill can take no more."
-  expect tally(job.ground) == "6,959 in the ground + 480 in buckets = 7,439"
-}
-
 // Wastes its bites on both sides of the middle, which keeps the tower near this lean.
 fn with_full_buckets(lean: Int) -> Works {
   var job = Works(:meadow, seed: 3)
@@ -77,11 +61,25 @@ fn with_full_buckets(lean: Int) -> Works {
   job
 }
 
+const start_again = "The buckets are full, and it still leans. Start again, with fewer bites."
+
+test "the advice and the tally say when the buckets are full" {
+  var job = with_full_buckets(3 * degree)
+  expect tally(job.ground) == "6,959 in the ground + 480 in buckets = 7,439"
+  expect advice(job) == "The buckets are full, so the drill can take no more."
+  expect not urges_restart(job)
+
+  // By then the last cavity has closed.
+  expect advice_after(edit job, 21) == start_again and urges_restart(job)
+}
+
 test "with full buckets, weights draw a resting tower upright, and the advice says to lift them" {
   set_time_limit(120s)
   var job = with_full_buckets(-730_000)
-  rested = advice_after(edit job, 21)
+  expect advice_after(edit job, 21)
+    == "The buckets are full. Weights can still draw it slowly upright."
   expect degrees(job.tower.lean, 2) == "0.73°" and way(job.tower.lean) == "left"
+  expect not urges_restart(job)
 
   for _ in 0..6 { job.obey(:add_weight) }
   while job.tower.lean < -degree / 2 { job.step() }
@@ -95,21 +93,20 @@ test "with full buckets, weights draw a resting tower upright, and the advice sa
     job.step()
   }
 
-  expect rested == "The buckets are full. Weights can still draw it slowly upright."
+  expect urges_restart(job)
 }
 
 test "with full buckets and a steep lean, the advice is to start again, or past 7° to buy time" {
   set_time_limit(120s)
-  start_again = "The buckets are full, and it still leans. Start again, with fewer bites."
   var job = with_full_buckets(-5 * degree)
   while job.tower.lean > -6_500_000 { job.step() }
-  at_six_and_a_half = advice(job)
+  expect advice(job) == start_again and urges_restart(job)
 
   while job.tower.lean > -7_120_000 { job.step() }
   for _ in 0..6 {
-    expect advice(job) == "It will fall at 8°. Add weights to buy time!"
+    expect advice(job) == "It will fall at 8°. Add weights to buy time!" and not urges_restart(job)
     job.obey(:add_weight)
   }
 
-  expect advice(job) == start_again and at_six_and_a_half == start_again
+  expect advice(job) == start_again and urges_restart(job)
 }
