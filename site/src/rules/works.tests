@@ -58,6 +58,21 @@ test "in a game, a bite's cavities close within 2 days in sand, and take 7 to 20
   }
 }
 
+test "a bite is recorded as clay if it took any, and as sand only if it took nothing else" {
+  // These are 20.5 grains left of the middle, and 15.5, 13.5 and 38.5 below the lawn.
+  (plot, row, of_clay, mark) = each(
+    (Plot.meadow, 25, 2, Soil.clay),
+    (Plot.meadow, 23, 0, Soil.sand),
+    (Plot.marsh, 48, 1, Soil.clay),
+  )
+  var works = Works(plot)
+  works.obey(:bite(Spot { column: 83, row }))
+  while works.drill.has_errands() { works.step() }
+  expect works.ground.spoil.size == 5
+  expect works.ground.spoil.count(grain => grain.soil == :clay) == of_clay
+  expect works.watch.latest().bite == mark
+}
+
 fn all_grains(ground: Ground) -> List<Grain> {
   buried = ground.cells.filter_map(cell => if cell is :grain(grain) { grain } else { none })
   (buried + ground.spoil).sorted_by(grain => grain.id)
