@@ -30,6 +30,12 @@ pub type Works {
   claim every cavity: Cavity {
     @ground.count_of(cavity) == 0 or is_recent(cavity, @watch.readings)
   }
+  // The harm would be a yellow dot for a bite whose clay has still to settle.
+  claim every cavity: Cavity {
+    if @ground.count_of(cavity) > 0 and cavity.left_by.soil == :clay {
+      @watch.readings.get(cavity.opened_at + 1)?.bite == :clay
+    }
+  }
 
   // These hold for any method that's added, too.
   claim every method { @plot == old @plot }
@@ -207,7 +213,8 @@ pub fn Works.step(edit self) {
   claim old @tower.has_fallen()
     or (@watch.latest().bite is none) == (@ground.spoil.size == old @ground.spoil.size)
   claim old @tower.has_fallen()
-    or @watch.latest().bite == @ground.spoil.get(old @ground.spoil.size)?.soil
+    or (@watch.latest().bite == :clay)
+      == (any k in old @ground.spoil.size..@ground.spoil.size { @ground.spoil[k].soil == :clay })
   claim not old @tower.has_fallen() or identical(self, old self)
 
   if @tower.has_fallen() { return }
