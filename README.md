@@ -38,9 +38,11 @@ These hold for every game on the three plots, whatever the orders. A tick is a t
 - **The tower is declared safe exactly when** it has no weights on, no bite is on order, and for the last 21 days it has been within 0.5° of upright, moved no more than 0.01° in a day, carried no weights and had no grain taken. So the verdict is withdrawn if any of those stops being true. **No cavity is open under a safe tower, and the drill takes nothing more unless it's sent again.**
 - **The tower falls exactly when it leans by 8°,** to either side, and after that nothing in the rules changes.
 - **Weights go only on the high side,** up to six, and move only when they're ordered to. At a lean of 4° or more, each one there lessens the strain that makes the ground creep, and six don't end it. No order changes anything about the tower but its weights. That this adds up to more days is only tested, as is what weights do below 4°.
-- **The record gains the tower's true lean at every tick** until it falls, with its weights, and the soil of the first grain of any bite. No entry is ever changed or dropped.
+- **The record gains the tower's true lean at every tick** until it falls, with its weights. No entry is ever changed or dropped.
+- **A bite is recorded as clay exactly when it took any,** as sand if it took only sand, and not at all if it took nothing. Every cavity that's open in clay has a clay mark at its tick. Drawing the marks in red and yellow is only tested.
 - **The ticks that the trace's line joins** run in order from the first to the latest. For any tick that's left out, one within a 300th of the history leans at least as far left, and one at least as far right. Drawing the line is only tested.
 - **A step left or right always moves the aim,** anywhere in the drill's range, even through a column that has nothing in reach. That the arrow keys take those steps is only tested.
+- **While a standing tower leans more than 0.5° with weights on its low side, the advice is to lift them,** however full the buckets are. Past 7°, it's to add a weight whenever one can be added. Otherwise, with full buckets and such a lean, it's as the rules above say. The rest of the advice, showing it and highlighting Start again are only tested.
 - **The movement and the count of calm days** are worked out rightly from the record. Printing them is only tested.
 - **Starting a game, an order, a tick and the engineer's choice never panic or hang,** short of running out of memory. That doesn't cover the panels or the pictures, whose claims are only about calls that return.
 

@@ -157,10 +157,12 @@ test "the pendulum hangs plumb, and its trace still shows the start long afterwa
   expect is_metal(color_on_trace(tab, -7.9, 0.5)) and is_white(color_on_trace(tab, -7.8, 0.95))
 }
 
-test "the trace marks a bite of clay in red, and a bite of sand in yellow" {
+test "the trace marks a bite with any clay in red, and a bite of sand in yellow" {
   set_time_limit(480s)
   tab = open_game()
-  tap_at(tab, -20.5, 24.5)
+
+  // The first is all clay, and the second is three grains of sand and two of clay.
+  tap_at(tab, -20.5, each(24.5, 15.5))
   wait(6s)
   tap_at(tab, -24.5, 10.5)
   wait(3s)

@@ -8,7 +8,7 @@ pub const movement_limit = degree / 100
 pub const watch_days = 21
 pub const watch_ticks = watch_days * ticks_per_day
 
-// One tick of the record. `bite` is the soil of the first grain that the drill took then, if any.
+// One tick of the record. `bite` is clay if the drill took any then, and sand if it took only sand.
 pub data Reading { lean: Lean, weights: Int = 0, bite: Soil? = none }
 
 // How far the lean changed in the day up to reading k, or since the start if that's less.

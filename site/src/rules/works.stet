@@ -225,9 +225,11 @@ pub fn Works.step(edit self) {
   @watch.record(Reading { lean: @tower.lean, weights: @tower.weights, bite })
 }
 
-// Gives the soil of the first grain that was taken.
+// Gives the slowest soil that was taken, since that's what the player has to wait for.
 fn bite_at(edit ground: Ground, tip: Spot, now: Size) -> Soil? {
-  taken = ground.spoil.size
+  before = ground.spoil.size
   ground.bite(tip, now)
-  ground.spoil.get(taken)?.soil
+  taken = ground.spoil[before..]
+  if taken.is_empty() { return none }
+  if taken.any(grain => grain.soil == :clay) { :clay } else { :sand }
 }
