@@ -288,6 +288,26 @@ test "on a phone, the panels fit, the buckets are in view, and a touch lands und
   expect is_clay(tab.color_at(css("#world"), 66.0, 515.0))
 }
 
+test "on a small phone held sideways, the marsh's deep sand can be seen and pressed" {
+  set_time_limit(480s)
+  tab = open_game()
+  tab.resize(568, 320)
+  tab.click("Marsh")
+  draw_frames(tab)
+  shown = View.whole(vec2(568, 320), -1)
+  at = (vec2(-20.5, 38.5) - shown.camera.top_left) / shown.pixel
+  (world, x, y) = (css("#world"), F64(at.x), F64(at.y))
+  expect is_sand(tab.color_at(world, x, y))
+
+  // Pointing fails if a panel is in the way.
+  tab.point_at(world, x, y)
+  tab.pointer_down()
+  tab.pointer_up()
+  wait(400ms)
+  draw_frames(tab)
+  expect looking.grains_taken(tab) == 5 and is_metal(tab.color_at(world, x, y))
+}
+
 fn are_apart(a: BoundingBox, b: BoundingBox) -> Bool {
   a.x + a.width <= b.x or b.x + b.width <= a.x or a.y + a.height <= b.y or b.y + b.height <= a.y
 }
