@@ -1,3 +1,4 @@
+import random
 import shading { vec2 }
 import test_tabs { BoundingBox, BrowserTab, becomes_true, css, open_tab, wait }
 import ./looking {
@@ -5,7 +6,8 @@ import ./looking {
   point_at, is_grass, is_marble, is_metal, is_red, is_rock, is_sand, is_sky, is_yellow, open_game,
   tap_at,
 }
-import ./picture/view { View }
+import ./picture/view { View, grains_in_range, pixel_in, places_to_see }
+import ./rules/plots { Plot }
 
 with test_tabs
 
@@ -288,15 +290,19 @@ test "on a phone, the panels fit, the buckets are in view, and a touch lands und
   expect is_clay(tab.color_at(css("#world"), 66.0, 515.0))
 }
 
+fn view_in(tab: BrowserTab, rig_side: F32) -> View {
+  window = tab.bounding_box(css("#world"))
+  View.whole(vec2(F32(window.width), F32(window.height)), rig_side)
+}
+
 test "on a small phone held sideways, the marsh's deep sand can be seen and pressed" {
   set_time_limit(480s)
   tab = open_game()
   tab.resize(568, 320)
   tab.click("Marsh")
   draw_frames(tab)
-  shown = View.whole(vec2(568, 320), -1)
-  at = (vec2(-20.5, 38.5) - shown.camera.top_left) / shown.pixel
-  (world, x, y) = (css("#world"), F64(at.x), F64(at.y))
+  world = css("#world")
+  (x, y) = pixel_in(view_in(tab, -1), vec2(-20.5, 38.5))
   expect is_sand(tab.color_at(world, x, y))
 
   // Pointing fails if a panel is in the way.
@@ -312,28 +318,47 @@ fn are_apart(a: BoundingBox, b: BoundingBox) -> Bool {
   a.x + a.width <= b.x or b.x + b.width <= a.x or a.y + a.height <= b.y or b.y + b.height <= a.y
 }
 
-fn expect_room_for_everything(tab: BrowserTab, width: Int, height: Int) {
+fn covers(box: BoundingBox, at: (F64, F64)) -> Bool {
+  box.x < at.0 < box.x + box.width and box.y < at.1 < box.y + box.height
+}
+
+fn expect_room_for_everything(tab: BrowserTab, plot: Plot, width: Int, height: Int) {
   tab.resize(width, height)
-  boxes = [".logbook", ".recorder", ".toolbar"].map(panel => tab.bounding_box(css(panel)))
+  var boxes = [".logbook", ".recorder", ".toolbar"].map(panel => tab.bounding_box(css(panel)))
   for k, box in boxes {
     expect 0.0 <= box.x <= F64(width) - box.width and 0.0 <= box.y <= F64(height) - box.height
     expect boxes[..k].all(other => are_apart(box, other))
   }
 
-  if tab.is_visible(css("#loupe")) { expect are_apart(tab.bounding_box(css("#loupe")), boxes[0]) }
+  if tab.is_visible(css("#loupe")) {
+    boxes.push(tab.bounding_box(css("#loupe")))
+    expect are_apart(boxes[3], boxes[0])
+  }
+
+  (window, places) = (tab.bounding_box(css("#world")), places_to_see(plot))
+  for rig_side in [F32(-1), F32(1)] {
+    shown = view_in(tab, rig_side)
+    hidden = places.first_where(place => {
+      at = pixel_in(shown, place)
+      not covers(window, at) or boxes.any(box => covers(box, at))
+    })
+
+    expect (width, height, hidden) == (width, height, none)
+    expect 1 / shown.pixel > 1.3
+  }
 
   // Pointing fails if a panel is in the way.
-  shown = View.whole(vec2(F32(width), F32(height)), -1)
-  for x in [-24, 24] {
-    at = (vec2(F32(x), 14) - shown.camera.top_left) / shown.pixel
-    tab.point_at(css("#world"), F64(at.x), F64(at.y))
+  deepest = grains_in_range(plot).max_by(grain => grain.y) else panic("there's no ground")
+  for place in [vec2(-24, 14), vec2(24, 14), deepest] {
+    (x, y) = pixel_in(view_in(tab, -1), place)
+    tab.point_at(css("#world"), x, y)
   }
 
   // This leaves the pointer where the next window won't move from under it.
   tab.point_at(css("#world"), 1.0, 1.0)
 }
 
-test "from a phone to a desktop, no panel covers another, or the ground under the slab" {
+test "from a phone to a desktop, no panel covers another, the tower or the drill's range" {
   set_time_limit(480s)
   tab = open_game()
 
@@ -344,12 +369,28 @@ test "from a phone to a desktop, no panel covers another, or the ground under th
     expect becomes_true(30s, () => tab.is_visible("On to the harbor"))
   }
 
-  for (long, short) in [
+  var rng = random.new(1)
+  var sizes: List<(Int, Int)> = [
     (568, 320), (667, 320), (740, 360), (844, 390), (800, 424), (640, 480), (700, 600), (1024, 768),
-    (1920, 1080),
-  ] {
-    expect_room_for_everything(tab, long, short)
-    expect_room_for_everything(tab, short, long)
+    (1920, 1080), (667, 375), (568, 420), (568, 421), (568, 504), (568, 568),
+  ]
+
+  // The small windows are the tight ones.
+  for _ in 0..20 { sizes.push((568 + rng.below(250), 320 + rng.below(380))) }
+  for (one, other) in sizes {
+    expect_room_for_everything(tab, :meadow, one, other)
+    expect_room_for_everything(tab, :meadow, other, one)
+  }
+}
+
+test "on a phone, each plot's tower and deepest grains are clear of the panels" {
+  set_time_limit(480s)
+  tab = open_game()
+  for plot in Plot.all {
+    tab.click(plot.title)
+    for (width, height) in [(568, 320), (667, 375), (844, 390), (320, 568)] {
+      expect_room_for_everything(tab, plot, width, height)
+    }
   }
 }
 
