@@ -57,13 +57,14 @@ The compiler also checks that the page saves nothing, and that only two of its f
 - A press or a key sends the drill to the right place, and hovering doesn't send it. The engineer stops when the player steps in.
 - A hold, by pointer or by B, makes at most the bite that's already ordered once it's let go. It keeps to its ground while a phone's picture slides, or another finger touches the sky.
 - Only starting again or going to another tower loses a game. Losing the GPU doesn't, and replays nothing.
-- From a phone to a desktop, either way up, no panel covers another or the ground just under the slab.
+- From 568×320 to a desktop, either way up, no panel covers another, any grain in the drill's range, or the tower and its flag at any lean that it can stand. That's tried in 68 windows in Chromium, and on generated windows and panels. Where no panel is in the way, the picture is neither moved nor shrunk.
 - The page's figures, its advice and its pictures. Tests look for the tower, each grain, a cavity, the spoil, the rig and its auger, the weights, the pendulum, the trace with its dots for sand and clay, the loupe, the rubble and some of the scenery. The swifts, the weather, the dust and the fireworks are tested only for when and where they're sketched, and nothing has been run on a real GPU.
 
 ## Choices that the brief left open
 - A tower that's held by weights or still being drilled isn't counted as calm, and the verdict waits for any bite that's been ordered. The watch is a day longer than the slowest cavity, so it can't end with one open.
 - The buckets hold 480 grains, and the drill stops when they're full.
 - The drill is straight and has to clear the slab, so a press that's out of reach goes to the nearest column that isn't, and then up or down it.
+- Where a panel would hide the tower or the drill's range, the picture slides and shrinks to fit below the top two panels or between them. The rig and its buckets may then be behind one. If the logbook grows, the picture makes way, and stays so until the window's size changes. In a window so small that this would halve the picture, it's left as it is.
 - The days stop while the help is open. Nothing is saved between visits.
 
 ## The code
@@ -71,6 +72,6 @@ It's all in site/src.
 
 - **rules/** has the world, with no drawing. Start with works.stet, which puts the parts together. ground.stet is the only module that can move a grain, and watch.stet decides what's safe.
 - **picture/** draws it, and never changes it. Start with scene.stet. There are no images: the sky, the rock, the grains and the tower each have a shader, and the small things are sketched from rounded boxes.
-- **panels/** has the readings and the buttons, game.stet has the page's state, pointer.stet follows the mouse and the fingers, and app.stet runs the frames.
+- **panels/** has the readings and the buttons, game.stet has the page's state, layout.stet measures where the panels are, pointer.stet follows the mouse and the fingers, and app.stet runs the frames.
 
 The page uses Stet's look, icons, dialog, tooltips and shortcuts. It leaves out tabs, because their arrow keys would throw away a game in progress, and toasts, because the advice has to stay for as long as it's true.

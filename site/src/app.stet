@@ -3,6 +3,7 @@ import browser
 import gpu
 import graphics
 import ./game
+import ./layout
 import ./panels/controls { PlotPicker, Toolbar }
 import ./panels/readings { Readings }
 import ./picture/scene { Scene }
@@ -50,7 +51,7 @@ task play {
     game.pass(days)
     scene.pointed_at = game.pointed_at
     scene.follow(game.works, days, game.tick_part)
-    if fitted(canvas) is some(ready) { scene.draw(game.works, ready) }
+    if fitted(canvas) is some(ready) { scene.draw(game.works, ready, layout.measure()) }
     if fitted(@paper) is some(ready) { scene.draw_trace(game.works, ready) }
     if fitted(@loupe) is some(ready) { scene.draw_loupe(game.works, ready) }
   }

@@ -6,7 +6,7 @@ import ./looking {
   point_at, is_grass, is_marble, is_metal, is_red, is_rock, is_sand, is_sky, is_yellow, open_game,
   tap_at,
 }
-import ./picture/view { View, grains_in_range, pixel_in, places_to_see }
+import ./picture/view { Area, Layout, View, grains_in_range, pixel_in, places_to_see }
 import ./rules/plots { Plot }
 
 with test_tabs
@@ -53,14 +53,14 @@ test "a bite of clay goes to the first bucket, and leaves a cavity that closes w
   tab = open_game()
   point_at(tab, -20.5, 24.5)
   draw_frames(tab)
-  expect is_white(color_at(tab, -17.3, 24.3)) and is_clay(color_at(tab, -20.5, 24.5))
+  expect is_white(color_at(tab, -18.3, 23.3)) and is_clay(color_at(tab, -20.5, 24.5))
   expect is_metal(color_at(tab, -77.0, -5.9))
 
   tap_at(tab, -20.5, 24.5)
   point_at(tab, 0.0, -100.0)
   wait(5s)
   draw_frames(tab)
-  expect is_dark(color_at(tab, -20.5, 24.5)) and is_clay(color_at(tab, -17.3, 24.3))
+  expect is_dark(color_at(tab, -20.5, 24.5)) and is_clay(color_at(tab, -18.3, 23.3))
   expect is_clay(color_at(tab, -77.0, -5.9))
 
   // The loupe is 143 pixels wide, and has the cavity in its middle.
@@ -290,15 +290,27 @@ test "on a phone, the panels fit, the buckets are in view, and a touch lands und
   expect is_clay(tab.color_at(css("#world"), 66.0, 515.0))
 }
 
+fn area_of(tab: BrowserTab, selector: Str) -> Area {
+  box = tab.bounding_box(css(selector))
+  from = vec2(F32(box.x), F32(box.y))
+  Area { from, to: from + vec2(F32(box.width), F32(box.height)) }
+}
+
 fn view_in(tab: BrowserTab, rig_side: F32) -> View {
-  window = tab.bounding_box(css("#world"))
-  View.whole(vec2(F32(window.width), F32(window.height)), rig_side)
+  measured = Layout {
+    window: area_of(tab, "#world").to,
+    logbook: area_of(tab, ".logbook"),
+    recorder: area_of(tab, ".recorder"),
+    toolbar: area_of(tab, ".toolbar"),
+  }
+
+  View.whole(measured, rig_side)
 }
 
 test "on a small phone held sideways, the marsh's deep sand can be seen and pressed" {
   set_time_limit(480s)
   tab = open_game()
-  tab.resize(568, 320)
+  tab.resize(568, 320, pixel_ratio: each(1.0, 2.0))
   tab.click("Marsh")
   draw_frames(tab)
   world = css("#world")
@@ -392,6 +404,51 @@ test "on a phone, each plot's tower and deepest grains are clear of the panels" 
       expect_room_for_everything(tab, plot, width, height)
     }
   }
+}
+
+test "where no panel is in the way, the picture is neither moved nor shrunk" {
+  set_time_limit(480s)
+  tab = open_game()
+
+  // Each window has the pixel for the middle of the lawn, and how many there are to 100 grains.
+  for (width, height, expected) in [
+    (1920, 1080, (960, 748, 509)), (1024, 768, (512, 532, 362)), (900, 480, (450, 333, 226)),
+    (768, 1024, (384, 780, 330)), (390, 844, (258, 660, 235)), (360, 740, (239, 574, 217)),
+  ] {
+    tab.resize(width, height)
+    shown = view_in(tab, -1)
+    (x, y) = pixel_in(shown, vec2(0, 0))
+    expect [x, y, F64(100 / shown.pixel)].map(n => n.round().to_int_clamped())
+      == [expected.0, expected.1, expected.2]
+  }
+}
+
+test "the picture makes way for a logbook that grows, and stays put when it shrinks again" {
+  set_time_limit(480s)
+  tab = open_game()
+  tab.resize(568, 680)
+  first = view_in(tab, -1)
+  tab.press("e")
+  tab.press("h")
+  expect becomes_true(30s, () => tab.is_visible("On to the harbor"))
+
+  // The panels are measured at the next frame.
+  wait(1s)
+  second = view_in(tab, -1)
+  expect second != first
+
+  // The flag is red again, and the logbook is as it was at first.
+  tab.click("Start again")
+  draw_frames(tab)
+  expect view_in(tab, -1) == first
+  (x, y) = pixel_in(second, vec2(15, -135))
+  expect is_red(tab.color_at(css("#world"), x, y))
+
+  // A window of another size starts afresh.
+  tab.resize(570, 680)
+  draw_frames(tab)
+  (across, down) = pixel_in(view_in(tab, -1), vec2(15, -135))
+  expect is_red(tab.color_at(css("#world"), across, down))
 }
 
 test "without a GPU, the page says what it needs" {

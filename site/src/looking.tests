@@ -24,7 +24,7 @@ pub fn draw_frames(tab: BrowserTab) {
 }
 
 // The pixel for a place that's given in grains, from the middle of the lawn.
-pub fn pixel_for(x: F64, y: F64) -> (F64, F64) { (400.0 + x * 2.0, 293.84 + y * 2.0) }
+pub fn pixel_for(x: F64, y: F64) -> (F64, F64) { (400.0 + x * 2.0, 288.0 + y * 2.0) }
 
 pub fn point_at(tab: BrowserTab, x: F64, y: F64) {
   (across, down) = pixel_for(x, y)

@@ -20,7 +20,7 @@ import ./sketch { Sketch }
 import ./stance { Stance }
 import ./town
 import ./trace
-import ./view { View, center_of }
+import ./view { Layout, View, center_of }
 
 const red_flag = srgb(0xe03828)
 const green_flag = srgb(0x28c060)
@@ -84,9 +84,9 @@ fn Scene.focus(self, works: Works) -> Spot {
   works.aim_for(wanted) else wanted
 }
 
-pub fn Scene.draw(self, works: Works, canvas: HTMLCanvasElement) {
+pub fn Scene.draw(self, works: Works, canvas: HTMLCanvasElement, layout: Layout) {
   frame = Frame.new(canvas)
-  view = View.whole(vec2(F32(frame.width), F32(frame.height)), @rig.side)
+  view = View.whole(layout, @rig.side).sharpened(F32(frame.height) / layout.window.y)
   behind = @behind_grains(works, @season(works))
   frame.render_to_screen(black, (edit pass) => @draw_view(edit pass, works, view, behind))
 }
