@@ -5,6 +5,8 @@ A tower leans on a bed of about 7,400 grains of sand and clay, and creeps a litt
 - **Press the ground** to slide the drill in and take a bite, or hold to go on biting. The arrow keys aim too, and B bites.
 - **Add weights** on the high side to slow the creep.
 - **Read the pendulum's trace,** which shows the whole history of the lean, with each bite and weight.
+- **Survey,** or press S, to learn what the tower will do if it's left alone.
+- **Check the reading at the aim,** under the advice, for what a bite there is worth.
 - **Call the engineer** to watch it done patiently, or **hurry** the days along.
 - There are three towers, on ever softer ground.
 
@@ -26,7 +28,22 @@ It's written in Stet, and needs a browser with WebGPU.
   4. If the lean is 1° or less, that weights can still draw it upright.
   5. Otherwise, to start again. That button is highlighted for as long as this shows, as it is after a fall.
 - **A bite is marked as clay if any grain that it took was clay,** and as sand only if all were sand. One that takes nothing has no dot.
-- **In every window from 568×320 to a desktop, either way up,** the whole tower is in view, and so is each grain in the drill's range, down to the rock, where it takes a press.
+- **In every window from 568×320 to a desktop, either way up,** the whole tower is in view, and so is each grain in the drill's range, down to the rock, where it takes a press. The advice, the survey's words and the reading at the aim can be read whole, and every button has its name.
+
+### The survey
+A survey tells what will happen if no further order is given: the bites on order are made, the weights stay, and the ground settles and creeps. It looks as far as the fall, the verdict of safe, or exactly 60 days, whichever is first. Its words give that end as the logbook will show it, and a dashed line on the trace runs there from today.
+
+- **While a survey stands, the tower does exactly what it said.** Its line and words go when its end comes.
+- **It lapses when the drill accepts an order, or a weight goes on or off,** whoever ordered that. Its line goes, and it reads "The survey is out of date." A refused order leaves it standing.
+- **Looking ahead changes nothing.** The engineer stays at work, a hold goes on, and the calm days keep their count.
+- **Surveys are unlimited, and each replaces the last.** A held key surveys once, and a tower that's safe or fallen can't be surveyed. The verdict of safe says how many the game took, if any.
+
+### The reading at the aim
+One line describes a bite at the place where B would send the drill, as the ground lies now. It says "Clay" if any grain that it would take is clay, and otherwise "Sand".
+
+- **Under 26 grains from the tower's middle,** it says how far the slab would turn if each of those grains' columns sank by one grain. From 26 to 36 a bite "may do much or little", and further out it "does little".
+- **Within 36 grains, it adds "Low side!"** if the tower leans more than 0.5° toward that side.
+- **If the bite would take nothing,** it says that there are only cavities. There's no line after a fall, with full buckets, or when nothing in that column is in reach.
 
 ## What's proved
 These hold for every game on the three plots, whatever the orders. A tick is a twentieth of a day.
