@@ -45,6 +45,8 @@ main {
 .verdict-safe, .verdict-fallen { font: 600 1.3em/1.25 var(--serif); min-height: 0; }
 .verdict-safe { color: var(--good); }
 .verdict-fallen { color: var(--bad); }
+/* The reading keeps two lines for itself, so that the picture doesn't shift as the aim moves. */
+.aim { min-height: 2.4em; font-size: 0.95em; line-height: 1.2; font-weight: 600; }
 .tally { font-size: 0.8em; font-variant-numeric: tabular-nums; }
 .logbook .segmented { display: flex; }
 .logbook button { flex: 1; min-height: 2.1em; padding: 0 0.5em; font-size: 0.95em; }
@@ -94,9 +96,9 @@ main {
 .help ul { padding-left: 1.2em; }
 .help .shortcuts { margin-block: 1em; }
 
-/* The panels are tighter in an upright window, or a very short one. */
-@media (max-aspect-ratio: 9/8), (max-height: 420px) {
-  .logbook { top: 0.6em; left: 0.6em; padding: 0.7em; gap: 0.45em; }
+/* The panels are tighter in an upright window, or a short one. */
+@media (max-aspect-ratio: 9/8), (max-height: 480px) {
+  .logbook { top: 0.6em; left: 0.6em; padding: 0.7em; gap: 0.3em; }
   .logbook h1 { font-size: 1.2em; }
   .figure { font-size: 1.35em; }
   .advice { min-height: 2.7em; padding-top: 0.3em; }

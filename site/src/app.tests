@@ -384,7 +384,8 @@ test "from a phone to a desktop, no panel covers another, the tower or the drill
   var rng = random.new(1)
   var sizes: List<(Int, Int)> = [
     (568, 320), (667, 320), (740, 360), (844, 390), (800, 424), (640, 480), (700, 600), (1024, 768),
-    (1920, 1080), (667, 375), (568, 420), (568, 421), (568, 504), (568, 568),
+    (1920, 1080), (667, 375), (568, 420), (568, 421), (568, 504), (568, 568), (800, 421),
+    (800, 481),
   ]
 
   // The small windows are the tight ones.

@@ -21,6 +21,9 @@ pub var tick_part = 0.0
 pub var pointed_at: Spot? = none
 var is_holding = false
 
+// Where B would send the drill. The keys start from its last aim.
+pub live wanted = @pointed_at else @works.drill.aim
+
 pub fn start(plot: Plot) {
   @attempt += 1
   @works = Works(plot, seed: @attempt)
@@ -67,12 +70,9 @@ fn heed_engineer() {
 
 pub fn point_at(spot: Spot?) { @pointed_at = spot }
 
-// The keys start from the drill's last aim.
-pub fn nudge_aim(across: Int, down: Int) {
-  @pointed_at = @works.nudged(@pointed_at else @works.drill.aim, across, down)
-}
+pub fn nudge_aim(across: Int, down: Int) { @pointed_at = @works.nudged(@wanted, across, down) }
 
-pub fn bite() { command(:bite(@pointed_at else @works.drill.aim)) }
+pub fn bite() { command(:bite(@wanted)) }
 
 pub fn press() {
   @is_holding = true

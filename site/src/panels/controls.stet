@@ -131,6 +131,9 @@ view Help() {
         "The tower follows only as the cavity closes. That takes a day or two in yellow sand, and up to 20 days in red clay."
       </li>
       <li>
+        "The line under the advice describes a bite at your aim: whether it has any clay, and about how far it would turn the tower. “Low side!” warns that it's on the side that the tower leans toward."
+      </li>
+      <li>
         "Past 1° the tower creeps further by itself, and at 8° it falls. Weights slow the creep."
       </li>
       <li>

@@ -2,6 +2,7 @@
 import ../game
 import ../rules/plots { Plot }
 import ../rules/watch { lean_limit, movement_limit, watch_days }
+import ./aim
 import ./words
 
 pub view Readings() {
@@ -22,6 +23,7 @@ pub view Readings() {
   if game.works.verdict() == :safe and Plot.all.get(Int(game.works.plot) + 1) is some(next) {
     <button class="primary" on.click={game.start(next)}>"On to the {next.name}"</button>
   }
+  <p class="aim">{aim.reading(game.works, game.wanted) else ""}</p>
   <p class="tally">{words.tally(game.works.ground)}</p>
 }
 

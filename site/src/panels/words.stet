@@ -19,6 +19,11 @@ pub table way(angle: Int) -> Str {
   else => "right"
 }
 
+// This reads as the logbook's gauge does.
+pub fn lean_of(angle: Int) -> Text {
+  if angle == 0 { degrees(angle, 2) } else { "{degrees(angle, 2)} {way(angle)}" }
+}
+
 // The grains are counted afresh, so the sum would show any that had gone missing.
 pub fn tally(soil: Ground) -> Text {
   (buried, spoil) = (soil.cells.count(Cell.is_grain), soil.spoil.size)

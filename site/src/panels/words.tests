@@ -3,6 +3,7 @@ import ../rules/grid { Spot }
 expect degrees(5_000_000, 2) == "5.00°" and degrees(-500_001, 2) == "0.51°"
 expect degrees(0, 3) == "0.000°" and degrees(10_001, 3) == "0.011°"
 expect way(-1) == "left" and way(1) == "right"
+expect [-1, 0, 5_390_001].map(lean_of) == ["0.01° left", "0.00°", "5.40° right"]
 
 fn advice_after(edit job: Works, days: Int) -> Text {
   for _ in 0..days * ticks_per_day { job.step() }

@@ -122,6 +122,18 @@ pub fn is_at_tip(spot: Spot, tip: Spot) -> Bool {
   (spot.column - tip.column).abs() + (spot.row - tip.row).abs() <= 1
 }
 
+// Where the grains are that a bite would take, in its own order. That matters if the buckets have
+// no room for them all.
+pub fn Ground.would_take(self, tip: Spot) -> List<Spot> {
+  var spots = List<Spot>()
+  for (across, down) in [(0, 0), (-1, 0), (1, 0), (0, -1), (0, 1)] {
+    spot = grid.spot_at(tip.column + across, tip.row + down) else continue
+    if @at(spot).is_grain() and @spoil.size + spots.size < spoil_limit { spots.push(spot) }
+  }
+
+  spots
+}
+
 // Moves the grains at the drill's tip to the buckets, while there's room in them.
 pub fn Ground.bite(edit self, tip: Spot, now: Size) {
   claim every spot: Spot { is_at_tip(spot, tip) or @at(spot) == (old self).at(spot) }

@@ -30,6 +30,22 @@ test "once the buckets are full, grains stay in the ground" {
   expect ground.cells.count(Cell.is_grain) == grid.cell_count - 480
 }
 
+test "with room for only a few more grains, it's known which ones a bite would take" {
+  room = each(0..=5)
+  var ground = all_sand(), index = 0
+
+  // Once the top row is gone, each of these bites finds just one grain.
+  while ground.spoil.size < 480 - room {
+    ground.bite(grid.spot_of(index), 0)
+    index += 1
+  }
+
+  tip = Spot { column: 7, row: 40 }
+  foreseen = ground.would_take(tip).map(spot => ground.at(spot))
+  ground.bite(tip, 0)
+  expect foreseen.size == room and foreseen == ground.spoil[480 - room..].map(Cell.grain)
+}
+
 test "venting opens a cavity to the air, but never removes a grain" {
   var ground = all_sand()
   ground.bite(Spot { column: 7, row: 0 }, 0)
