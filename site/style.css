@@ -54,7 +54,11 @@ main {
 /* The pendulum's trace */
 .recorder { top: 1.1em; right: 1.1em; width: 16.5em; margin: 0; padding: 0.8em; display: grid; gap: 0.3em; }
 .recorder figcaption { margin: 0; font: 600 1.1em/1.2 var(--serif); color: inherit; }
-#trace { width: 100%; height: 22em; border-radius: 0.3em; box-shadow: 0 0 0 1px #33261c22; }
+/* The paper makes room for the survey's words, so the panel keeps its size and the picture its place. */
+.sheet { height: 22em; display: flex; flex-direction: column; }
+.survey { margin: 0; font-size: 0.95em; line-height: 1.2; font-weight: 600; }
+.survey:not(:empty) { margin-top: 0.4em; }
+#trace { flex: 1 1 0; min-height: 0; width: 100%; border-radius: 0.3em; box-shadow: 0 0 0 1px #33261c22; }
 .axis, .key { display: flex; justify-content: space-between; font-size: 0.8em; color: var(--faint); }
 .key span::before { content: ""; display: inline-block; width: 0.75em; height: 0.75em; margin-right: 0.35em; border-radius: 50%; }
 .key .sand::before { background: #f0b428; }
@@ -72,10 +76,11 @@ main {
   pointer-events: none;
 }
 
-@media (max-aspect-ratio: 3/2) { #loupe { display: none; } }
-
 /* The tools */
-.toolbar { bottom: 0.9em; left: 50%; translate: -50% 0; display: flex; gap: 0.2em; padding: 0.3em; }
+.toolbar { bottom: 0.9em; left: 50%; display: flex; gap: 0.2em; padding: 0.3em; }
+
+/* It's centered, unless that would cover the loupe. */
+.toolbar { translate: max(-50%, 15.5em - 50vw) 0; }
 .toolbar button {
   min-height: 2.5em;
   padding: 0 0.8em;
@@ -84,7 +89,7 @@ main {
   box-shadow: none;
   background: none;
   color: inherit;
-  font-size: 1em;
+  font-size: min(1em, 1.7vw);
   white-space: nowrap;
 }
 .toolbar button:hover:enabled { background: #33261c14; }
@@ -106,12 +111,17 @@ main {
   .recorder figcaption { font-size: 0.9em; }
 }
 
-/* A phone that's held sideways has no room for the loupe below the logbook. */
-@media (max-height: 420px) {
+/* The loupe needs room below the logbook, and beside the toolbar. */
+@media (max-aspect-ratio: 3/2), (max-height: 420px), (max-width: 779px) {
   #loupe { display: none; }
+  .toolbar { translate: -50% 0; }
+}
+
+/* This is a phone that's held sideways. */
+@media (max-height: 420px) {
   .logbook { width: 19em; }
   .recorder { width: 14em; }
-  #trace { height: 13em; }
+  .sheet { height: 16em; }
 }
 
 /* In an upright window, the two panels share the top. picture/view.stet leaves room for them. */
@@ -120,11 +130,16 @@ main {
   .logbook { width: min(66% - 0.9em, 26em); }
   .recorder { width: min(34% - 0.9em, 13em); }
   .axis span:nth-child(2), .key { display: none; }
-  #trace { height: 15em; }
+  .sheet { height: 16em; }
 }
 
 @media (max-width: 620px) {
   .toolbar { left: 0.6em; right: 0.6em; bottom: 0.6em; translate: none; gap: 0; }
   .toolbar button { flex: auto; flex-direction: column; gap: 0.2em; height: auto; padding: 0.5em 0.1em; font-size: 0.9em; }
   .toolbar svg { width: 1.7em; height: 1.7em; }
+}
+
+/* On the narrowest phones, the buttons' names take two lines. */
+@media (max-width: 359px) {
+  .toolbar button { flex: 1; justify-content: start; padding-block: 0.1em; line-height: 1.05; white-space: normal; }
 }

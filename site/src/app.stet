@@ -6,6 +6,7 @@ import ./game
 import ./layout
 import ./panels/controls { PlotPicker, Toolbar }
 import ./panels/readings { Readings }
+import ./panels/words
 import ./picture/scene { Scene }
 import ./pointer
 import ./rules/works
@@ -102,12 +103,15 @@ view Recorder() {
   <figure class="panel recorder">
     <figcaption>"The pendulum's trace"</figcaption>
     <div class="axis"><span>"8° left"</span><span>"upright"</span><span>"8° right"</span></div>
-    <canvas
-      id="trace"
-      role="img"
-      aria-label="The whole history of the lean, with today at the top."
-      on.mount={@paper = element}
-    ></canvas>
+    <div class="sheet">
+      <canvas
+        id="trace"
+        role="img"
+        aria-label="The whole history of the lean, with today at the top."
+        on.mount={@paper = element}
+      ></canvas>
+      <p role="status" class="survey">{words.findings(game.outlook.survey)}</p>
+    </div>
     <div class="key">
       <span class="sand">"sand"</span>
       <span class="clay">"clay"</span>

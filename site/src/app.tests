@@ -183,6 +183,7 @@ test "the engineer stands the tower up, and it's declared safe" {
   expect becomes_true(30s, () => tab.has_text(css(".advice"), "Hands off."))
   expect tab.is_visible("Calm for 3 of 21 days")
   expect becomes_true(6s, () => tab.has_text(css(".advice"), "Declared safe!"))
+  expect tab.texts(css(".advice")) == ["Declared safe! It took 75 grains."]
   expect tab.texts(css(".limit")) == ["within 0.50°", "within 0.01°"]
   expect tab.is_visible("Calm for 21 of 21 days")
 

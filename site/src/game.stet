@@ -3,9 +3,11 @@ import ./rules/calendar { ticks_per_day }
 import ./rules/engineer
 import ./rules/grid { Spot }
 import ./rules/plots { Plot }
+import ./rules/survey { Outlook }
 import ./rules/works { Command, Works }
 
-pub var works = Works(:meadow)
+pub var outlook = Outlook(Works(:meadow))
+pub live works = @outlook.works
 
 // This counts the fresh starts, each of which settles a little differently.
 pub var attempt = 1
@@ -26,7 +28,7 @@ pub live wanted = @pointed_at else @works.drill.aim
 
 pub fn start(plot: Plot) {
   @attempt += 1
-  @works = Works(plot, seed: @attempt)
+  @outlook = Outlook(Works(plot, seed: @attempt))
   (@has_engineer, @is_hurrying, @pointed_at) = (false, false, none)
 }
 
@@ -41,8 +43,11 @@ pub fn toggle_engineer() { @has_engineer = not @has_engineer }
 // The engineer stands back as soon as the player does anything.
 pub fn command(order: Command) {
   @has_engineer = false
-  @works.obey(order)
+  @outlook.obey(order)
 }
+
+// This isn't an order, so the engineer stays at work.
+pub fn look_ahead() { @outlook.look_ahead() }
 
 pub fn pass(days: F64) {
   @tick_part += days * F64(ticks_per_day)
@@ -56,7 +61,7 @@ fn tick() {
   if @is_holding and @pointed_at is not none and @works.drill.is_ready() { bite() }
   heed_engineer()
   was_undecided = @works.verdict() == :leaning
-  @works.step()
+  @outlook.step()
 
   // The fall and the fireworks are shown at their own pace.
   if was_undecided and @works.verdict() != :leaning {
@@ -65,7 +70,7 @@ fn tick() {
 }
 
 fn heed_engineer() {
-  if @has_engineer and engineer.next_command(@works) is some(order) { @works.obey(order) }
+  if @has_engineer and engineer.next_command(@works) is some(order) { @outlook.obey(order) }
 }
 
 pub fn point_at(spot: Spot?) { @pointed_at = spot }

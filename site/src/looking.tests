@@ -17,6 +17,8 @@ pub fn grains_taken(tab: BrowserTab) -> Int {
   tab.texts(css(".tally"))[0].words().list()[5].to_int() else panic("the tally has changed")
 }
 
+pub fn survey_in(tab: BrowserTab) -> Text { tab.texts(css(".survey")).join("") }
+
 pub fn draw_frames(tab: BrowserTab) {
   tab.set_gpu_drawing(true)
   wait(410ms)

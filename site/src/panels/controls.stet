@@ -8,7 +8,16 @@ import ../game
 import ../rules/plots { Plot }
 import ./words
 
-type Control = add_weight | lift_weight | engineer | hurry | restart | help | bite | aim(Int, Int)
+type Control =
+  | add_weight
+  | lift_weight
+  | survey
+  | engineer
+  | hurry
+  | restart
+  | help
+  | bite
+  | aim(Int, Int)
 
 const commands: List<Command<Control>> = [
   Command { id: :aim(-2, 0), label: "Aim left", keys: "left" },
@@ -18,6 +27,7 @@ const commands: List<Command<Control>> = [
   Command { id: :bite, label: "Take a bite", keys: "b" },
   Command { id: :add_weight, label: "Add weight", keys: "w" },
   Command { id: :lift_weight, label: "Lift weight", keys: "l" },
+  Command { id: :survey, label: "Survey", keys: "s" },
   Command { id: :engineer, label: "Call the engineer", keys: "e" },
   Command { id: :hurry, label: "Hurry", keys: "h" },
   Command { id: :help, label: "Help", keys: "?" },
@@ -38,7 +48,7 @@ fn can_repeat(control: Control) -> Bool {
   match control {
     :bite => game.works.drill.is_ready()
     :aim(_, _) | :add_weight | :lift_weight => true
-    :engineer | :hurry | :restart | :help => false
+    :survey | :engineer | :hurry | :restart | :help => false
   }
 }
 
@@ -46,6 +56,7 @@ fn use(control: Control) {
   match control {
     :add_weight => game.command(:add_weight)
     :lift_weight => game.command(:lift_weight)
+    :survey => game.look_ahead()
     :engineer => game.toggle_engineer()
     :hurry => game.toggle_hurry()
     :restart => game.start(game.works.plot)
@@ -82,6 +93,13 @@ pub view Toolbar() {
       data-tip="Take one weight off"
       disabled={@has_fallen or game.works.tower.weights == 0}
       on.click={use(:lift_weight)}
+    />
+    <Tool
+      label="Survey"
+      icon={icons.telescope}
+      data-tip="See what the tower will do if it's left alone"
+      disabled={not game.outlook.can_survey()}
+      on.click={use(:survey)}
     />
     <Tool
       label="Call the engineer"
@@ -132,6 +150,9 @@ view Help() {
       </li>
       <li>
         "The line under the advice describes a bite at your aim: whether it has any clay, and about how far it would turn the tower. “Low side!” warns that it's on the side that the tower leans toward."
+      </li>
+      <li>
+        "Survey tells what the tower will do if it's left alone, up to 60 days ahead, and dashes that on the pendulum's trace. Another bite, or a weight going on or off, puts it out of date. Surveys are unlimited, but they're counted."
       </li>
       <li>
         "Past 1° the tower creeps further by itself, and at 8° it falls. Weights slow the creep."

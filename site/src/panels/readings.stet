@@ -19,7 +19,9 @@ pub view Readings() {
     <span>"Calm for {@days_watched} of {watch_days} days"</span>
     <progress max={watch_days} value={@days_watched}></progress>
   </label>
-  <p role="status" class="advice verdict-{game.works.verdict().name}">{words.advice(game.works)}</p>
+  <p role="status" class="advice verdict-{game.works.verdict().name}">
+    {words.advice(game.works, surveys: game.outlook.survey_count)}
+  </p>
   if game.works.verdict() == :safe and Plot.all.get(Int(game.works.plot) + 1) is some(next) {
     <button class="primary" on.click={game.start(next)}>"On to the {next.name}"</button>
   }

@@ -3,6 +3,7 @@ import ../rules/calendar { ticks_per_day }
 import ../rules/footing { degree }
 import ../rules/ground { Cell, Ground }
 import ../rules/plots { Plot }
+import ../rules/survey { Ending, Survey }
 import ../rules/watch { lean_limit }
 import ../rules/works { Works }
 
@@ -38,7 +39,24 @@ pub fn days_watched(job: Works) -> Int {
   min(job.watch.calm_ticks / ticks_per_day, watch.watch_days)
 }
 
-pub fn advice(job: Works) -> Text {
+pub fn findings(latest: Survey) -> Text {
+  match latest {
+    :absent => ""
+    :standing(forecast) => "Left alone, {fate(forecast.ending)}."
+    :lapsed => "The survey is out of date."
+  }
+}
+
+fn fate(ending: Ending) -> Text {
+  held = if ending.weights == 0 { "" } else { ", with the weights on" }
+  match ending.verdict {
+    :fallen => "it falls to the {way(ending.lean)} on day {ending.day}"
+    :safe => "it's declared safe on day {ending.day}"
+    :leaning => "it leans {lean_of(ending.lean)} on day {ending.day}{held}"
+  }
+}
+
+pub fn advice(job: Works, surveys: Int = 0) -> Text {
   spec lean = job.tower.lean
   spec weights = job.tower.weights
   spec is_leaning = 500_000 < lean.abs() < 8_000_000
@@ -70,13 +88,18 @@ pub fn advice(job: Works) -> Text {
 
   match job.verdict() {
     :fallen => "The tower has fallen. It stood for {job.day().with_noun("day", "days")}."
-    :safe => "Declared safe! It took {job.ground.spoil.size.with_noun("grain", "grains")}."
+    :safe => "Declared safe! It took {cost(job.ground.spoil.size, surveys)}."
     :leaning => if job.tower.lean.abs() <= lean_limit {
       while_upright(job)
     } else {
       while_leaning(job)
     }
   }
+}
+
+fn cost(grains: Int, surveys: Int) -> Text {
+  taken = grains.with_noun("grain", "grains")
+  if surveys == 0 { taken } else { "{taken} and {surveys.with_noun("survey", "surveys")}" }
 }
 
 fn while_upright(job: Works) -> Text {

@@ -1,4 +1,5 @@
 import ../rules/grid { Spot }
+import ../rules/works { Verdict }
 
 expect degrees(5_000_000, 2) == "5.00°" and degrees(-500_001, 2) == "0.51°"
 expect degrees(0, 3) == "0.000°" and degrees(10_001, 3) == "0.011°"
@@ -111,3 +112,21 @@ test "with full buckets and a steep lean, the advice is to start again, or past 
 
   expect advice(job) == start_again and urges_restart(job)
 }
+
+fn said_of(ending: Ending) -> Text {
+  findings(:standing(survey.Forecast { leans: [ending.lean], ending }))
+}
+
+test "only a survey that ends with the tower still leaning mentions the weights" {
+  (verdict, lean, weights, words) = each(
+    (Verdict.fallen, -8_000_100, 6, "Left alone, it falls to the left on day 9."),
+    (Verdict.safe, 1_000, 0, "Left alone, it's declared safe on day 9."),
+    (Verdict.leaning, -1, 0, "Left alone, it leans 0.01° left on day 9."),
+    (Verdict.leaning, 0, 1, "Left alone, it leans 0.00° on day 9, with the weights on."),
+  )
+  ending = Ending { verdict, day: 9, lean, weights }
+  expect said_of(ending) == words
+}
+
+expect cost(75, 0) == "75 grains" and cost(75, 1) == "75 grains and 1 survey"
+expect cost(1, 2) == "1 grain and 2 surveys"
