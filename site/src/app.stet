@@ -53,7 +53,7 @@ task play {
     scene.pointed_at = game.pointed_at
     scene.follow(game.works, days, game.tick_part)
     if fitted(canvas) is some(ready) { scene.draw(game.works, ready, layout.measure()) }
-    if fitted(@paper) is some(ready) { scene.draw_trace(game.works, ready) }
+    if fitted(@paper) is some(ready) { scene.draw_trace(game.outlook, ready) }
     if fitted(@loupe) is some(ready) { scene.draw_loupe(game.works, ready) }
   }
 }
@@ -107,7 +107,7 @@ view Recorder() {
       <canvas
         id="trace"
         role="img"
-        aria-label="The whole history of the lean, with today at the top."
+        aria-label="The whole history of the lean, up to today at the pen, and any survey as a dashed line."
         on.mount={@paper = element}
       ></canvas>
       <p role="status" class="survey">{words.findings(game.outlook.survey)}</p>

@@ -8,6 +8,7 @@ import ./looking {
 }
 import ./picture/view { Area, Layout, View, grains_in_range, pixel_in, places_to_see }
 import ./rules/plots { Plot }
+import ./rules/works { Works }
 
 with test_tabs
 
@@ -173,6 +174,37 @@ test "the trace marks a bite with any clay in red, and a bite of sand in yellow"
   // The paper has room for 40 days, and the bites were about 8.9 and 2.9 days ago.
   expect is_clay(color_on_trace(tab, 5.0, 8.9 / 40.0))
   expect is_sand(color_on_trace(tab, 5.0, 2.9 / 40.0))
+}
+
+// Looks along a new game's true course, for six days from this one, on paper that has 60 days.
+fn line_at(tab: BrowserTab, plot: Plot, weights: Int, day: Int) -> Text {
+  var job = Works(plot, seed: if plot == :meadow { 1 } else { 2 }), inked = 0
+  for _ in 0..weights { job.obey(:add_weight) }
+  for k in 0..8 {
+    while job.now() < day * 20 + k * 17 { job.step() }
+    age = 1.0 - F64(job.now()) / 1200.0
+    if is_ink(color_on_trace(tab, F64(job.tower.lean) / 1e6, age)) { inked += 1 }
+  }
+
+  if inked == 0 { "none" } else if inked == 8 { "solid" } else { "dashed" }
+}
+
+test "a survey's dashed line gives way to the history as the days pass, and goes if it lapses" {
+  set_time_limit(480s)
+  tab = open_game()
+
+  // A weight that's lifted at once leaves the tower on its course.
+  for button in ["Survey", "Add weight", "Lift weight"] { tab.click(button) }
+  draw_frames(tab)
+  expect [15, 50].map(day => line_at(tab, :meadow, 0, day)) == ["none", "none"]
+
+  tab.click("Survey")
+  draw_frames(tab)
+  expect [15, 50].map(day => line_at(tab, :meadow, 0, day)) == ["dashed", "dashed"]
+
+  wait(30s)
+  draw_frames(tab)
+  expect [0, 15, 50].map(day => line_at(tab, :meadow, 0, day)) == ["solid", "solid", "dashed"]
 }
 
 test "the engineer stands the tower up, and it's declared safe" {

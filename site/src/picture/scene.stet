@@ -4,6 +4,7 @@ import graphics { Frame, RenderPass }
 import shading { Vec2, black, clamp, exp, saturate, sin, srgb, vec2 }
 import ../rules/calendar { ticks_per_day }
 import ../rules/grid { Spot }
+import ../rules/survey { Outlook }
 import ../rules/works { Works }
 import ./air
 import ./backdrop
@@ -98,8 +99,8 @@ pub fn Scene.draw_loupe(self, works: Works, canvas: HTMLCanvasElement) {
   frame.render_to_screen(black, (edit pass) => @draw_view(edit pass, works, view, Sketch()))
 }
 
-pub fn Scene.draw_trace(self, works: Works, canvas: HTMLCanvasElement) {
-  trace.draw(canvas, works.watch.readings, @pendulum)
+pub fn Scene.draw_trace(self, outlook: Outlook, canvas: HTMLCanvasElement) {
+  trace.draw(canvas, outlook.works.watch.readings, outlook.leans_ahead(), @pendulum)
 }
 
 fn Scene.season(self, works: Works) -> Season { Season.after(F32(@time), works.plot) }

@@ -1,10 +1,11 @@
 // The paper under the pendulum's pen. It moves down as the days pass, and once it's full, the whole
-// history is squeezed to fit, so nothing ever runs off the end.
+// history is squeezed to fit, so nothing ever runs off the end. While a survey stands, the pen
+// drops to leave room for it, and then climbs back along its dashed line.
 import browser
 import graphics { Frame }
 import shading { Camera2d, Vec2, srgb, vec2 }
 import ../rules/calendar { ticks_per_day }
-import ../rules/footing { degree }
+import ../rules/footing { Lean, degree }
 import ../rules/tower { falling_lean }
 import ../rules/watch { Reading, lean_limit }
 import ./pendulum { Pendulum }
@@ -28,23 +29,39 @@ const fewest_ticks = 40 * ticks_per_day
 // The line is drawn in at most about this many stretches, however long the history is.
 const stretches = 300
 
-// The readings, with the length of paper that each one takes.
-data Chart { readings: [Reading], tick_length: F32 }
+// A dash and a gap are each this long, before the dash's ends are rounded.
+const dash_length: F32 = 3.5
 
-pub fn draw(canvas: HTMLCanvasElement, readings: [Reading], bob: Pendulum) {
+// The readings and the leans that a survey foretells, with the length of paper that each one takes.
+data Chart { readings: [Reading], ahead: [Lean], tick_length: F32 }
+
+fn Chart.fitted(readings: [Reading], ahead: [Lean], height: F32) -> Chart {
+  length = height - room_above_pen - 4
+  Chart {
+    readings,
+    ahead,
+    tick_length: length / F32(max(readings.size + ahead.size, fewest_ticks)),
+  }
+}
+
+pub fn draw(canvas: HTMLCanvasElement, readings: [Reading], ahead: [Lean], bob: Pendulum) {
   frame = Frame.new(canvas)
   pixel = 100 / F32(frame.width)
   size = vec2(100, F32(frame.height) * pixel)
-  view = View { camera: Camera2d { top_left: vec2(-50, -room_above_pen), size }, pixel }
-  length = size.y - room_above_pen - 4
-  chart = Chart { readings, tick_length: length / F32(max(readings.size, fewest_ticks)) }
+  chart = Chart.fitted(readings, ahead, size.y)
+  view = View { camera: Camera2d { top_left: vec2(-50, chart.top()), size }, pixel }
 
   var sketch = Sketch()
   chart.sketch_ruling(edit sketch, size.y)
   chart.sketch_weights(edit sketch)
   chart.sketch_line(edit sketch)
   chart.sketch_bites(edit sketch)
+
+  // The dashed line starts behind the pen, so that's made faint.
+  sketch.opacity = if ahead.is_empty() { 1 } else { 0.45 }
   sketch_pen(edit sketch, bob)
+  sketch.opacity = 1
+  chart.sketch_survey(edit sketch)
   frame.render_to_screen(paper, (edit pass) => {
     pass.camera = view.camera
     sketch.draw(edit pass, view)
@@ -61,11 +78,18 @@ fn x_of(lean: Int) -> F32 { F32(lean) / F32(degree) * units_per_degree }
 
 fn Chart.y_of(self, tick: Int) -> F32 { F32(@readings.size - 1 - tick) * @tick_length }
 
-fn Chart.point(self, tick: Int) -> Vec2 { vec2(x_of(@readings[tick].lean), @y_of(tick)) }
+fn Chart.tick_count(self) -> Int { @readings.size + @ahead.size }
+
+fn Chart.top(self) -> F32 { @y_of(@tick_count() - 1) - room_above_pen }
+
+fn Chart.point(self, tick: Int) -> Vec2 {
+  lean = if tick < @readings.size { @readings[tick].lean } else { @ahead[tick - @readings.size] }
+  vec2(x_of(lean), @y_of(tick))
+}
 
 // There's a line for every second degree, and for every ten days or a multiple that leaves room.
 fn Chart.sketch_ruling(self, edit sketch: Sketch, height: F32) {
-  middle = height / 2 - room_above_pen
+  middle = @top() + height / 2
   sketch.box(vec2(0, middle), vec2(x_of(lean_limit) * 2, height), safe_band)
   for side in [-1, 1] {
     sketch.box(
@@ -79,9 +103,9 @@ fn Chart.sketch_ruling(self, edit sketch: Sketch, height: F32) {
   }
 
   var spacing = 10 * ticks_per_day
-  while spacing * 16 < @readings.size { spacing *= 2 }
+  while spacing * 16 < @tick_count() { spacing *= 2 }
   var tick = 0
-  while tick < @readings.size {
+  while tick < @tick_count() {
     sketch.box(vec2(0, @y_of(tick)), vec2(x_of(falling_lean) * 2, 0.4), ruling)
     tick += spacing
   }
@@ -109,6 +133,18 @@ fn Chart.sketch_line(self, edit sketch: Sketch) {
   for tick in turning_ticks(@readings) {
     sketch.rod(from, @point(tick), 0.65, ink)
     from = @point(tick)
+  }
+}
+
+// The dashes are measured back from the survey's end, so they keep still as the days pass.
+fn Chart.sketch_survey(self, edit sketch: Sketch) {
+  today = @readings.size - 1
+  var from = @point(@tick_count() - 1), is_dash = true
+  for tick in reverse today..today + @ahead.size {
+    to = @point(tick)
+    if (to - from).length() < dash_length and tick > today { continue }
+    if is_dash { sketch.rod(from, to, 0.75, ink) }
+    (from, is_dash) = (to, not is_dash)
   }
 }
 

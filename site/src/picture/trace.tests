@@ -1,7 +1,7 @@
-import ./sketch { color_on }
+import ./sketch { color_on, visible_places }
 
 // A chart on which each tick takes ten units of paper, so that its marks don't touch.
-fn roomy(readings: [Reading]) -> Chart { Chart { readings, tick_length: 10 } }
+fn roomy(readings: [Reading]) -> Chart { Chart { readings, ahead: [], tick_length: 10 } }
 
 test "each bite is a dot at its own lean and time, yellow for sand and red for clay" {
   readings = [
@@ -73,3 +73,34 @@ test "a long history keeps its ends and its briefest swings, in a few hundred po
 }
 
 expect turning_ticks([Reading { lean: 0 }]).all(tick => tick == 0)
+
+test "a survey is dashed from today to its end, on the history's scales" {
+  // Each tick takes a tenth of a unit, and the lean goes from 2° right to 3° left.
+  readings = List.filled(50, Reading { lean: 2 * degree })
+  ahead: List<Lean> = List.filled_by(500, k => 2 * degree - (k + 1) * degree / 100)
+  var sketch = Sketch()
+  Chart { readings, ahead, tick_length: 0.1 }.sketch_survey(edit sketch)
+  is_inked =
+    List.filled_by(501, k => color_on(sketch, vec2(11.2 - F32(k) * 0.056, F32(k) * -0.1)) == ink)
+  expect is_inked[500] and is_inked[..35].has(true)
+
+  // The line is 57 units long, which is room for eight dashes.
+  expect List.filled_by(500, k => not is_inked[k] and is_inked[k + 1]).count(starts => starts) == 8
+  expect visible_places(sketch)
+    .all(at => -50 < at.y < 0 and (at.x - 11.2 - at.y * 0.56).abs() < 0.01)
+}
+
+test "with no survey there are no dashes, and one tick of a survey is a dot" {
+  ahead: List<Lean> = List.filled(each(0, 1), 0)
+  var sketch = Sketch()
+  Chart { readings: [Reading { lean: 0 }], ahead, tick_length: 0.1 }.sketch_survey(edit sketch)
+  expect visible_places(sketch).size == ahead.size
+}
+
+test "the paper has room for the whole history and the whole survey" {
+  readings = List.filled(each(1, 700, 50_000), Reading { lean: 0 })
+  ahead: List<Lean> = List.filled(each(0, 1, 1200), 0)
+  chart = Chart.fitted(readings, ahead, 120)
+  expect chart.top() + 23 < chart.y_of(readings.size - 1 + ahead.size)
+  expect chart.y_of(0) < chart.top() + 117
+}
