@@ -377,8 +377,14 @@ fn expect_room_for_everything(tab: BrowserTab, plot: Plot, width: Int, height: I
 
   if tab.is_visible(css("#loupe")) {
     boxes.push(tab.bounding_box(css("#loupe")))
-    expect are_apart(boxes[3], boxes[0])
+    expect boxes[..3].all(panel => are_apart(boxes[3], panel))
   }
+
+  // Nothing spills out of its panel, and the survey's words leave room for its line.
+  expect [".logbook", ".recorder", ".toolbar"].all(
+    name => not tab.overflows_horizontally(css(name))
+  )
+  expect tab.bounding_box(css("#trace")).height > 100.0
 
   (window, places) = (tab.bounding_box(css("#world")), places_to_see(plot))
   for rig_side in [F32(-1), F32(1)] {
@@ -408,6 +414,9 @@ test "from a phone to a desktop, no panel covers another, the tower or the drill
   tab = open_game()
 
   // The logbook is at its tallest with the introduction, or with the button for the next tower.
+  // The survey has the most to say with weights on.
+  for key in ["w", "s", "s"] { tab.press(key) }
+  expect looking.survey_in(tab).ends_with(", with the weights on.")
   if each(false, true) {
     tab.press("e")
     tab.press("h")
@@ -418,7 +427,7 @@ test "from a phone to a desktop, no panel covers another, the tower or the drill
   var sizes: List<(Int, Int)> = [
     (568, 320), (667, 320), (740, 360), (844, 390), (800, 424), (640, 480), (700, 600), (1024, 768),
     (1920, 1080), (667, 375), (568, 420), (568, 421), (568, 504), (568, 568), (800, 421),
-    (800, 481),
+    (800, 481), (621, 320), (779, 421), (780, 421), (621, 1280), (800, 1280), (360, 568),
   ]
 
   // The small windows are the tight ones.
@@ -437,6 +446,47 @@ test "on a phone, each plot's tower and deepest grains are clear of the panels" 
     for (width, height) in [(568, 320), (667, 375), (844, 390), (320, 568)] {
       expect_room_for_everything(tab, plot, width, height)
     }
+  }
+}
+
+fn is_inside(box: BoundingBox, outer: BoundingBox) -> Bool {
+  outer.x <= box.x <= outer.x + outer.width - box.width
+    and outer.y <= box.y <= outer.y + outer.height - box.height
+}
+
+test "on the smallest phone, the advice, the survey, the reading and the buttons all show at once" {
+  set_time_limit(480s)
+  tab = open_game()
+  (width, height) = each((568, 320), (320, 568))
+  tab.resize(width, height)
+  tab.click("Marsh")
+  before = view_in(tab, -1)
+  for _ in 0..6 { tab.click("Add weight") }
+  tab.click("Survey")
+  draw_frames(tab)
+  expect line_at(tab, :marsh, 6, 30) == "dashed"
+  expect_room_for_everything(tab, :marsh, width, height)
+
+  // These are the longest that each can be, and neither moves the picture.
+  (x, y) = pixel_in(before, vec2(30.5, 24.5))
+  tab.point_at(css("#world"), x, y)
+  expect tab.texts(css(".aim")) == ["Clay, near the edge: it may do much or little. Low side!"]
+  expect looking.survey_in(tab)
+    == "Left alone, it leans 7.40° right on day 61, with the weights on."
+  expect view_in(tab, -1) == before
+
+  var parts = [(".advice", ".logbook"), (".aim", ".logbook"), (".survey", ".recorder")].map(
+    ((part, panel)) => (tab.bounding_box(css(part)), panel)
+  )
+  names = tab.texts(css(".toolbar span"))
+  for name in names {
+    parts.push((tab.bounding_box(css(".toolbar span", text: name)), ".toolbar"))
+  }
+
+  expect names.size == 7
+  for k, (box, panel) in parts {
+    expect box.width > 15.0 and box.height > 9.0 and is_inside(box, tab.bounding_box(css(panel)))
+    expect parts[..k].all(other => are_apart(box, other.0))
   }
 }
 
