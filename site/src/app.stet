@@ -67,7 +67,7 @@ fn fitted(element: HTMLCanvasElement?) -> HTMLCanvasElement? {
 }
 
 view Page() {
-  <main class="light" on.keydown={controls.press_key(event)}>
+  <main class="light" on.keydown={controls.press_key(event)} on.keyup={controls.release_key(event)}>
     <canvas
       id="world"
       role="img"

@@ -23,6 +23,9 @@ pub var tick_part = 0.0
 pub var pointed_at: Spot? = none
 var is_holding = false
 
+// B's hold is usually just the key's repeats. This keeps it going when they've been cut off.
+var is_holding_by_key = false
+
 // Where B would send the drill. The keys start from its last aim.
 pub live wanted = @pointed_at else @works.drill.aim
 
@@ -58,7 +61,8 @@ pub fn pass(days: F64) {
 }
 
 fn tick() {
-  if @is_holding and @pointed_at is not none and @works.drill.is_ready() { bite() }
+  is_held = @is_holding_by_key or (@is_holding and @pointed_at is not none)
+  if is_held and @works.drill.is_ready() { bite() }
   heed_engineer()
   was_undecided = @works.verdict() == :leaning
   @outlook.step()
@@ -85,3 +89,5 @@ pub fn press() {
 }
 
 pub fn release() { @is_holding = false }
+
+pub fn hold_by_key(is_held: Bool) { @is_holding_by_key = is_held }

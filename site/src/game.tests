@@ -210,3 +210,29 @@ test "a survey doesn't end the pointer's hold, whose next bite puts it out of da
   wait(4s)
   expect grains_taken(tab) > 10 and survey_in(tab) == "The survey is out of date."
 }
+
+test "a hold of B goes on through a survey, though S stops its repeats, and ends as usual" {
+  set_time_limit(480s)
+  tab = open_game()
+  tab.press("up")
+  tab.key_down("b")
+  tab.press("s")
+  wait(3s)
+  expect grains_taken(tab) > 5 and survey_in(tab) == "The survey is out of date."
+
+  match each("let go", "another key", "another window") {
+    "let go" => tab.key_up("b")
+    "another key" => tab.press("down")
+    else => {
+      tab.hide()
+      tab.show()
+    }
+  }
+
+  // A bite that was already ordered is still made, and another survey doesn't revive the hold.
+  tab.press("s")
+  wait(1s)
+  taken = grains_taken(tab)
+  wait(3s)
+  expect grains_taken(tab) == taken and survey_in(tab).starts_with("Left alone")
+}

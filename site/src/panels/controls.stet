@@ -38,9 +38,32 @@ var listener = shortcuts.Listener()
 // The game waits while this is true.
 pub var shows_help = false
 
+var is_bite_key_down = false
+
+// A keyboard repeats only the last key that went down, so any other key ends a hold of B. A survey
+// mustn't, so the game then keeps up the hold itself.
 pub fn press_key(event: KeyEvent) {
-  control = @listener.press(event, commands) else return
-  if not event.repeat or can_repeat(control) { use(control) }
+  pressed = @listener.press(event, commands)
+  if pressed == :survey { game.hold_by_key(@is_bite_key_down) } else { end_key_hold() }
+  if pressed == :bite { @is_bite_key_down = true }
+  if pressed is some(control) and (not event.repeat or can_repeat(control)) { use(control) }
+}
+
+pub fn release_key(event: KeyEvent) {
+  if event.key is not "s" | "S" { end_key_hold() }
+}
+
+// A key that's let go in another window is never reported.
+task end_key_hold_on_leaving {
+  loop {
+    await Window.wait_for(["blur"])
+    end_key_hold()
+  }
+}
+
+fn end_key_hold() {
+  @is_bite_key_down = false
+  game.hold_by_key(false)
 }
 
 // A held key repeats far faster than the drill bites, so its orders would pile up and outlast it.
