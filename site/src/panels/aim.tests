@@ -1,5 +1,4 @@
 import random
-import ../rules/ground { Cell }
 import ../rules/plots { Plot }
 
 // Places are in grains from the tower's middle, and below the lawn.

@@ -143,6 +143,11 @@ pub fn Ground.bite(edit self, tip: Spot, now: Size) {
 
   claim has_only_taken_from(tip, old self, self) and has_taken_all_at(tip, old self, self)
 
+  // It takes the very grains that were foreseen.
+  spec foreseen = (old self).would_take(tip)
+  claim @spoil.size == old @spoil.size + foreseen.size
+  claim every k, spot in foreseen { (old self).at(spot) == :grain(@spoil[old @spoil.size + k]) }
+
   // Each grain that's taken leaves one cavity, dated now, and no other cavity opens or closes.
   claim every cavity: Cavity {
     @count_of(cavity)
