@@ -60,8 +60,12 @@ These hold for every game on the three plots, whatever the orders. A tick is a t
 - **The ticks that the trace's line joins** run in order from the first to the latest. For any tick that's left out, one within a 300th of the history leans at least as far left, and one at least as far right. Drawing the line is only tested.
 - **A step left or right always moves the aim,** anywhere in the drill's range, even through a column that has nothing in reach. That the arrow keys take those steps is only tested.
 - **While a standing tower leans more than 0.5° with weights on its low side, the advice is to lift them,** however full the buckets are. Past 7°, it's to add a weight whenever one can be added. Otherwise, with full buckets and such a lean, it's as the rules above say. The rest of the advice, showing it and highlighting Start again are only tested.
+- **While a survey stands, the tower has the lean that it gave for each tick, and ends with its verdict, day, lean and weights.** The survey goes at that tick. It looks exactly 60 days ahead unless a fall or the verdict of safe comes first. Its words and its dashed line are only tested.
+- **A survey lapses exactly when the drill takes another order or the weights change.**
+- **Surveying changes nothing in the ground, the tower, the drill, the record or the luck to come,** and orders and ticks do the same with a survey as without one. Each survey adds one to the count, and a tower that's safe or fallen can't be surveyed. That the button and the key leave the engineer and a hold alone is only tested.
+- **The reading at the aim begins "Clay" exactly when a bite there would take clay,** even if the buckets have room for only part of it. It's missing only when the drill has nowhere to go. If the bite would take a grain within 36 of the middle, on a side that the tower leans toward by more than 0.5°, it ends "Low side!" The rest of its words, its figure, and that it's for B's aim are only tested.
 - **The movement and the count of calm days** are worked out rightly from the record. Printing them is only tested.
-- **Starting a game, an order, a tick and the engineer's choice never panic or hang,** short of running out of memory. That doesn't cover the panels or the pictures, whose claims are only about calls that return.
+- **Starting a game, an order, a tick and the engineer's choice never panic or hang,** short of running out of memory. That doesn't cover making a survey, the panels or the pictures, whose claims are only about calls that return.
 
 The compiler also checks that the page saves nothing, and that only two of its functions give orders: one for the player and one for the engineer.
 
@@ -72,22 +76,26 @@ The compiler also checks that the page saves nothing, and that only two of its f
 - The engineer saves all three towers, which then stay still.
 - The drill passes under the slab, even if that has sunk a little since the order was given. After many bites in clay, an order that has waited its turn can graze the slab's corner.
 - A press or a key sends the drill to the right place, and hovering doesn't send it. The engineer stops when the player steps in.
-- A hold, by pointer or by B, makes at most the bite that's already ordered once it's let go. It keeps to its ground while a phone's picture slides, or another finger touches the sky.
+- A hold, by pointer or by B, makes at most the bite that's already ordered once it's let go. It keeps to its ground while a phone's picture slides, or another finger touches the sky, and goes on through a survey.
 - Only starting again or going to another tower loses a game. Losing the GPU doesn't, and replays nothing.
-- From 568×320 to a desktop, either way up, no panel covers another, any grain in the drill's range, or the tower and its flag at any lean that it can stand. That's tried in 68 windows in Chromium, and on generated windows and panels. Where no panel is in the way, the picture is neither moved nor shrunk.
-- The page's figures, its advice and its pictures. Tests look for the tower, each grain, a cavity, the spoil, the rig and its auger, the weights, the pendulum, the trace with its dots for sand and clay, the loupe, the rubble and some of the scenery. The swifts, the weather, the dust and the fireworks are tested only for when and where they're sketched, and nothing has been run on a real GPU.
+- From 568×320 to a desktop, either way up, no panel covers another, any grain in the drill's range, or the tower and its flag at any lean that it can stand. That's tried in 84 windows in Chromium, and on generated windows and panels. At 568×320 and 320×568, the advice, the longest reading, a survey's words and line, and the seven buttons' names all show at once. Where no panel is in the way, the picture is neither moved nor shrunk.
+- The page's figures, its advice and its pictures. Tests look for the tower, each grain, a cavity, the spoil, the rig and its auger, the weights, the pendulum, the trace with its dots for sand and clay and its dashed line, the loupe, the rubble and some of the scenery. The swifts, the weather, the dust and the fireworks are tested only for when and where they're sketched, and nothing has been run on a real GPU.
 
 ## Choices that the brief left open
 - A tower that's held by weights or still being drilled isn't counted as calm, and the verdict waits for any bite that's been ordered. The watch is a day longer than the slowest cavity, so it can't end with one open.
 - The buckets hold 480 grains, and the drill stops when they're full.
 - The drill is straight and has to clear the slab, so a press that's out of reach goes to the nearest column that isn't, and then up or down it.
 - Where a panel would hide the tower or the drill's range, the picture slides and shrinks to fit below the top two panels or between them. The rig and its buckets may then be behind one. If the logbook grows, the picture makes way, and stays so until the window's size changes. In a window so small that this would halve the picture, it's left as it is.
+- "The survey is out of date." stays until the next survey or a new game, even past a verdict. A lean or a turn of exactly nothing reads "0.00°", with no side.
+- The survey's words are under the trace, which makes room for them. While a survey stands, the pen is faint and lower on the paper, with the dashed line above it.
+- A keyboard stops repeating B when S goes down, so the page then keeps up that hold itself, until B is let go, another key is used, or the window is left.
+- The loupe is left out where it has no room below the logbook and beside the toolbar.
 - The days stop while the help is open. Nothing is saved between visits.
 
 ## The code
 It's all in site/src.
 
-- **rules/** has the world, with no drawing. Start with works.stet, which puts the parts together. ground.stet is the only module that can move a grain, and watch.stet decides what's safe.
+- **rules/** has the world, with no drawing. Start with works.stet, which puts the parts together. ground.stet is the only module that can move a grain, watch.stet decides what's safe, and survey.stet looks ahead.
 - **picture/** draws it, and never changes it. Start with scene.stet. There are no images: the sky, the rock, the grains and the tower each have a shader, and the small things are sketched from rounded boxes.
 - **panels/** has the readings and the buttons, game.stet has the page's state, layout.stet measures where the panels are, pointer.stet follows the mouse and the fingers, and app.stet runs the frames.
 
