@@ -4,6 +4,7 @@ A tower leans on a bed of about 7,400 grains of sand and clay, and creeps a litt
 
 - **Press the ground** to slide the drill in and take a bite, or hold to go on biting. The arrow keys aim too, and B bites.
 - **Add weights** on the high side to slow the creep.
+- **Stop the drill,** or press X, to call off the bites that it hasn't yet made.
 - **Read the pendulum's trace,** which shows the whole history of the lean, with each bite and weight.
 - **Survey,** or press S, to learn what the tower will do if it's left alone.
 - **Check the reading at the aim,** under the advice, for what a bite there is worth.
@@ -30,11 +31,21 @@ It's written in Stet, and needs a browser with WebGPU.
 - **A bite is marked as clay if any grain that it took was clay,** and as sand only if all were sand. One that takes nothing has no dot.
 - **In every window from 568×320 to a desktop, either way up,** the whole tower is in view, and so is each grain in the drill's range, down to the rock, where it takes a press. The advice, the survey's words and the reading at the aim can be read whole, and every button has its name.
 
+### Stopping the drill
+Stop drill calls off every bite that's been ordered and not yet made, whoever ordered it. That includes the one that the drill is on its way to, up to the moment when its grains are taken.
+
+- **Once it's stopped, no grain leaves the ground until it's sent again.** A bite that's called off leaves no dot on the trace, and costs no calm days.
+- **Stopping never moves a grain or changes the record.** Bites already made stay made, their cavities close as usual, and the weights stay where they are.
+- **The rig doesn't jump,** and an auger that's in the ground slides back out.
+- **It sends the engineer away and ends a hold,** by pointer or by B, even if no bite is on order. A hold begins again only with a fresh press.
+- **The drill takes new orders at once,** and four can wait, as ever. Each is bitten once, at its own place.
+- **After a fall** the button is disabled, and X does nothing.
+
 ### The survey
 A survey tells what will happen if no further order is given: the bites on order are made, the weights stay, and the ground settles and creeps. It looks as far as the fall, the verdict of safe, or exactly 60 days, whichever is first. Its words give that end as the logbook will show it, and a dashed line on the trace runs there from today.
 
 - **While a survey stands, the tower does exactly what it said.** Its line and words go when its end comes.
-- **It lapses when the drill accepts an order, or a weight goes on or off,** whoever ordered that. Its line goes, and it reads "The survey is out of date." A refused order leaves it standing.
+- **It lapses when the drill accepts an order, a bite is called off, or a weight goes on or off,** whoever ordered that. Its line goes, and it reads "The survey is out of date." A refused order leaves it standing, and so does a stop with no bite to call off.
 - **Looking ahead changes nothing.** The engineer stays at work, a hold goes on, and the calm days keep their count.
 - **Surveys are unlimited, and each replaces the last.** A held key surveys once, and a tower that's safe or fallen can't be surveyed. The verdict of safe says how many the game took, if any.
 
