@@ -25,11 +25,16 @@ pub data Rig { side: F32, slant: F32, length: F32, is_turning: Bool }
 // `tick_part` is how much of the next tick has passed, which keeps the motion smooth.
 pub fn Rig.of(machine: Drill, tick_part: F64) -> Rig {
   progress = smoothstep(0, 1, F32((F64(machine.elapsed) + tick_part) / F64(machine.phase.ticks)))
-  swung: F32 = if machine.phase is :driving | :swinging { progress } else { 1 }
+  swung: F32 = if machine.phase is :driving | :swinging | :driving_back | :swinging_back {
+    progress
+  } else {
+    1
+  }
+
   slid: F32 = match machine.phase {
     :sliding_in => progress
     :biting => 1
-    :sliding_out => 1 - progress
+    :sliding_out | :sliding_back => 1 - progress
     else => 0
   }
 

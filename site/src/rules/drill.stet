@@ -13,7 +13,8 @@ pub const reach = 42
 const most_orders = 4
 
 // For each bite it swings to its new aim, first driving round the tower if it has to. It can't
-// swing while it's in the ground, so it slides out again afterward.
+// swing while it's in the ground, so it slides out again afterward. If the bite is called off, it
+// makes the move that it had begun in reverse, at the same pace.
 pub table Phase | ticks: Int {
   parked        | 1
   driving       | 44
@@ -21,36 +22,53 @@ pub table Phase | ticks: Int {
   sliding_in    | 7
   biting        | 11
   sliding_out   | 5
+  driving_back  | 44
+  swinging_back | 3
+  sliding_back  | 7
 }
 
 // `elapsed` counts the ticks of this phase, and `orders` is the places still to be bitten.
+// `is_called_off` lasts from a stop until the next tick, when the drill turns back.
 pub type Drill {
   pub readonly aim: Spot,
   pub readonly last_aim: Spot,
   pub readonly phase: Phase = :parked,
   pub readonly elapsed: Int = 0,
   pub readonly orders: List<Spot> = [],
+  is_called_off: Bool = false,
 }
   claim 0 <= @elapsed < @phase.ticks
+  claim not @is_called_off or @phase is :driving | :swinging | :sliding_in
 
 // The bites that it has been sent for and hasn't yet made, in order. It may be on its way to the
 // first of them.
 pub spec fn Drill.errands(self) -> [Spot] {
-  if @phase is :driving | :swinging | :sliding_in { [@aim] + @orders } else { @orders }
+  if @phase is :driving | :swinging | :sliding_in and not @is_called_off {
+    [@aim] + @orders
+  } else {
+    @orders
+  }
 }
 
-pub fn Drill.has_errands(self) -> Bool {
-  not @orders.is_empty() or @phase is :driving | :swinging | :sliding_in
+pub fn Drill.has_errands(self) -> Bool { not @orders.is_empty() or @is_on_its_way() }
+
+fn Drill.is_on_its_way(self) -> Bool {
+  @phase is :driving | :swinging | :sliding_in and not @is_called_off
 }
 
 // If it has an errand, it bites within this many ticks.
 pub spec fn Drill.longest_wait(self) -> Int {
   claim 0 < result <= 68
 
+  if @is_called_off { return 60 }
+  stays_on_its_side = @orders.first() is some(next) and next.side() == @aim.side()
+  if @phase == :driving_back and not stays_on_its_side { return 56 }
   whole = match @phase {
     :biting => 68
+    :sliding_back => 59
     :sliding_out => 57
-    :parked => 52
+    :driving_back | :swinging_back => 55
+    :parked => if stays_on_its_side { 11 } else { 52 }
     :driving => 51
     :swinging => 10
     :sliding_in => 7
@@ -73,6 +91,15 @@ pub fn Drill.order(edit self, spot: Spot) {
   if @orders.size < most_orders { @orders.push(spot) }
 }
 
+// Calls off every bite that hasn't been made. The rig stays just where it is until the next tick.
+pub fn Drill.stop(edit self) {
+  claim @errands().is_empty()
+  claim (@aim, @last_aim, @phase, @elapsed) == old (@aim, @last_aim, @phase, @elapsed)
+
+  @orders.clear()
+  if @is_on_its_way() { @is_called_off = true }
+}
+
 // Whether it could start on a new order without keeping it waiting.
 pub fn Drill.is_ready(self) -> Bool {
   @orders.is_empty() and (@phase == :parked or (@phase == :biting and @elapsed > 8))
@@ -84,6 +111,11 @@ pub fn Drill.step(edit self) -> Spot? {
   claim old @errands() == if result is some(tip) { [tip] + @errands() } else { @errands() }
   claim result is not none or @errands().is_empty() or @longest_wait() < old @longest_wait()
 
+  if @is_called_off or @is_driving_away_from_next_order() {
+    @turn_back()
+    return none
+  }
+
   @elapsed += 1
   if @elapsed < @phase.ticks { return none }
   @elapsed = 0
@@ -92,10 +124,26 @@ pub fn Drill.step(edit self) -> Spot? {
     :driving | :swinging => :sliding_in
     :sliding_in => :biting
     :biting => @stay_or_leave()
-    :sliding_out => :parked
+    :sliding_out | :driving_back | :swinging_back | :sliding_back => :parked
   }
 
   @tip()
+}
+
+fn Drill.is_driving_away_from_next_order(self) -> Bool {
+  @phase == :driving_back and @orders.first() is some(next) and next.side() != @aim.side()
+}
+
+// The picture has already shown this tick's share of the move, so there's that to undo as well.
+fn Drill.turn_back(edit self) {
+  if @phase != :sliding_in { (@aim, @last_aim) = (@last_aim, @aim) }
+  @is_called_off = false
+  @elapsed = @phase.ticks - (@elapsed + 1)
+  @phase = match @phase {
+    :sliding_in => :sliding_back
+    :swinging => :swinging_back
+    else => :driving_back
+  }
 }
 
 fn Drill.start_next_order(edit self) -> Phase {

@@ -29,6 +29,56 @@ test "the rig takes time to drive round the tower" { expect bites_for([across]) 
 
 test "only four orders can wait" { expect bites_for([deep; 9]).size == 4 }
 
+test "whenever it's stopped, it makes no more of those bites, and each new one once" {
+  first = each(deep, across)
+  new_orders = each([near, near, across, deep, near], [across, deep, deep, near, across])
+  for stop_at in 0..130 {
+    var drill = Drill(near)
+    for spot in [first, first, across, deep] { drill.order(spot) }
+    for _ in 0..stop_at { _ = drill.step() }
+    drill.stop()
+    expect not drill.has_errands()
+
+    // The new orders come at once, while the rig is going back, or after it has parked.
+    for pause in [0, 1, 2, 20, 50] {
+      var stopped = copy drill, bites = List<Spot>(), waited = 0
+      for _ in 0..pause { expect stopped.step() is none }
+      if pause == 50 { expect stopped.phase == :parked }
+      for spot in new_orders { stopped.order(spot) }
+      for _ in 0..400 {
+        waited += 1
+        tip = stopped.step() else continue
+        expect waited <= 68
+        bites.push(tip)
+        waited = 0
+      }
+
+      expect bites == new_orders[..4]
+    }
+  }
+}
+
+test "a bite can be called off until the tick that makes it" {
+  var drill = Drill(near)
+  drill.order(deep)
+  for _ in 0..10 { expect drill.step() is none }
+  var unstopped = copy drill
+  drill.stop()
+  expect unstopped.step() == deep and drill.step() is none
+}
+
+test "a rig that's stopped on its way round goes back to its last aim, however often it's stopped" {
+  var drill = Drill(near)
+  drill.order(across)
+  for _ in 0..20 { _ = drill.step() }
+  for _ in 0..21 {
+    drill.stop()
+    expect drill.step() is none
+  }
+
+  expect drill.phase == :parked and drill.aim == near
+}
+
 test "soil that's in reach is aimed at exactly" {
   ground = Plot.meadow.ground()
   spot = each(near, deep, across)
