@@ -124,7 +124,7 @@ pub fn Outlook.obey(edit self, command: Command) {
   claim terminates
   claim identical(@works, after_order(old @works, command)) and @survey_count == old @survey_count
 
-  // A survey lapses just when the drill has a new errand, or the weights have changed.
+  // A survey lapses just when the drill's errands or the weights have changed.
   claim if old @survey is :standing(_)
       and (@works.drill.errands() != old @works.drill.errands()
         or @works.tower.weights != old @works.tower.weights) {
@@ -133,10 +133,14 @@ pub fn Outlook.obey(edit self, command: Command) {
     @survey == old @survey
   }
 
-  before = (@works.drill.orders.size, @works.tower.weights)
+  before = orders_in_force(@works)
   @works.obey(command)
-  was_accepted = (@works.drill.orders.size, @works.tower.weights) != before
-  if was_accepted and @survey is :standing(_) { @survey = :lapsed }
+  if orders_in_force(@works) != before and @survey is :standing(_) { @survey = :lapsed }
+}
+
+// Any command that has an effect changes one of these.
+fn orders_in_force(works: Works) -> (Int, Bool, Weights) {
+  (works.drill.orders.size, works.drill.has_errands(), works.tower.weights)
 }
 
 pub fn Outlook.step(edit self) {

@@ -54,13 +54,29 @@ test "a survey stands through a seventh weight, a fifth bite, or lifting a weigh
   order = each(Command.add_weight, Command.lift_weight, in_clay[0])
   accepted = match order {
     :add_weight => 6
-    :lift_weight => 0
+    :lift_weight | :stop_drill => 0
     :bite(_) => 4
   }
 
   var outlook = surveyed(:marsh, List.filled(accepted, order))
   outlook.obey(order)
   expect_it_to_come_true(edit outlook)
+}
+
+test "a stop makes a survey lapse just if it calls off a bite, and the next survey allows for it" {
+  set_time_limit(120s)
+
+  // The only bite is made at the 11th tick. Until then it's waiting, or the drill is on its way.
+  ticks = each(0, 1, 10, 11, 40)
+  var outlook = surveyed(:meadow, in_clay[..1])
+  for _ in 0..ticks { outlook.step() }
+  outlook.obey(:stop_drill)
+  expect (outlook.survey == :lapsed) == (ticks < 11)
+
+  outlook.look_ahead()
+  outlook.obey(:stop_drill)
+  expect_it_to_come_true(edit outlook)
+  expect outlook.works.ground.spoil.size == (if ticks < 11 { 0 } else { 5 })
 }
 
 test "an order doesn't make a survey lapse if there is none" {

@@ -131,7 +131,7 @@ pub fn Works.nudged(self, wanted: Spot, across: Int, down: Int) -> Spot {
 }
 
 // What a player can do. None of these touches the ground or the record.
-pub type Command = bite(Spot) | add_weight | lift_weight
+pub type Command = bite(Spot) | add_weight | lift_weight | stop_drill
 
 pub fn Works.obey(edit self, command: Command) {
   claim never panics
@@ -140,7 +140,7 @@ pub fn Works.obey(edit self, command: Command) {
 
   claim old @tower.has_fallen()
     or @tower.weights == match command {
-      :bite(_) => old @tower.weights
+      :bite(_) | :stop_drill => old @tower.weights
       :add_weight => tower.with_one_more(old @tower.weights, @tower.lean)
       :lift_weight => tower.with_one_less(old @tower.weights)
     }
@@ -153,7 +153,9 @@ pub fn Works.obey(edit self, command: Command) {
       and (old self).aim_for(wanted) is some(aim)
       and old @drill.orders.size < 4 {
     @drill.errands() == old @drill.errands() + [aim]
-      and @drill.longest_wait() == old @drill.longest_wait()
+      and @drill.longest_wait() <= old @drill.longest_wait()
+  } else if command == :stop_drill and not old @tower.has_fallen() {
+    @drill.errands().is_empty()
   } else {
     identical(@drill, old @drill)
   }
@@ -163,6 +165,7 @@ pub fn Works.obey(edit self, command: Command) {
     :bite(wanted) => if @aim_for(wanted) is some(aim) { @drill.order(aim) }
     :add_weight => @tower.add_weight()
     :lift_weight => @tower.lift_weight()
+    :stop_drill => @drill.stop()
   }
 }
 

@@ -73,6 +73,27 @@ test "a bite is recorded as clay if it took any, and as sand only if it took not
   expect works.watch.latest().bite == mark
 }
 
+test "after a stop, the game goes on as if only the bites that were made had been ordered" {
+  set_time_limit(120s)
+  (ticks, made) = each((0, 0), (10, 0), (11, 1), (37, 1), (38, 2), (70, 2))
+  var stopped = Works(:meadow)
+  stopped.obey(:add_weight)
+  var plain = copy stopped
+  for k, column in [80, 83, 124, 89] {
+    stopped.obey(:bite(Spot { column, row: 34 }))
+    if k < made { plain.obey(:bite(Spot { column, row: 34 })) }
+  }
+
+  for tick in 0..500 {
+    if tick == ticks { stopped.obey(:stop_drill) }
+    stopped.step()
+    plain.step()
+  }
+
+  expect stopped.ground.spoil.size == made * 5 and stopped.ground.cells == plain.ground.cells
+  expect stopped.watch == plain.watch and stopped.tower == plain.tower
+}
+
 fn all_grains(ground: Ground) -> List<Grain> {
   buried = ground.cells.filter_map(cell => if cell is :grain(grain) { grain } else { none })
   (buried + ground.spoil).sorted_by(grain => grain.id)
