@@ -77,13 +77,13 @@ main {
 }
 
 /* The tools */
-.toolbar { bottom: 0.9em; left: 50%; display: flex; gap: 0.2em; padding: 0.3em; }
+.toolbar { bottom: 0.9em; left: 50%; display: flex; gap: 0.1em; padding: 0.3em; }
 
 /* It's centered, unless that would cover the loupe. */
 .toolbar { translate: max(-50%, 15.5em - 50vw) 0; }
 .toolbar button {
   min-height: 2.5em;
-  padding: 0 0.8em;
+  padding: 0 0.5em;
   border: 0;
   border-radius: 0.55em;
   box-shadow: none;
@@ -139,7 +139,7 @@ main {
   .toolbar svg { width: 1.7em; height: 1.7em; }
 }
 
-/* On the narrowest phones, the buttons' names take two lines. */
-@media (max-width: 359px) {
+/* On an upright phone, the buttons' names take two lines. The type grows with a tall window. */
+@media (max-width: 419px), (max-width: 620px) and (max-aspect-ratio: 5/9) {
   .toolbar button { flex: 1; justify-content: start; padding-block: 0.1em; line-height: 1.05; white-space: normal; }
 }

@@ -410,7 +410,7 @@ fn expect_room_for_everything(tab: BrowserTab, plot: Plot, width: Int, height: I
 }
 
 test "from a phone to a desktop, no panel covers another, the tower or the drill's range" {
-  set_time_limit(480s)
+  set_time_limit(600s)
   tab = open_game()
 
   // The logbook is at its tallest with the introduction, or with the button for the next tower.
@@ -428,6 +428,7 @@ test "from a phone to a desktop, no panel covers another, the tower or the drill
     (568, 320), (667, 320), (740, 360), (844, 390), (800, 424), (640, 480), (700, 600), (1024, 768),
     (1920, 1080), (667, 375), (568, 420), (568, 421), (568, 504), (568, 568), (800, 421),
     (800, 481), (621, 320), (779, 421), (780, 421), (621, 1280), (800, 1280), (360, 568),
+    (419, 568), (420, 755), (620, 1115), (620, 1400), (1024, 1366),
   ]
 
   // The small windows are the tight ones.
@@ -483,11 +484,33 @@ test "on the smallest phone, the advice, the survey, the reading and the buttons
     parts.push((tab.bounding_box(css(".toolbar span", text: name)), ".toolbar"))
   }
 
-  expect names.size == 7
+  expect names == [
+    "Add weight", "Lift weight", "Stop drill", "Survey", "Call the engineer", "Hurry",
+    "Start again", "Help",
+  ]
   for k, (box, panel) in parts {
     expect box.width > 15.0 and box.height > 9.0 and is_inside(box, tab.bounding_box(css(panel)))
     expect parts[..k].all(other => are_apart(box, other.0))
   }
+}
+
+test "on the smallest phone, the marsh is in view, and its fall disables Stop drill" {
+  set_time_limit(480s)
+  tab = open_game()
+  (width, height) = each((568, 320), (320, 568))
+  tab.resize(width, height)
+  tab.click("Marsh")
+  expect_room_for_everything(tab, :marsh, width, height)
+  expect not tab.is_disabled("Stop drill")
+  tab.press("h")
+  expect becomes_true(15s, () => tab.has_text(css(".advice"), "The tower has fallen."))
+  expect tab.is_disabled("Stop drill")
+
+  // E still calls the engineer, so this would show if X did anything.
+  tab.press("e")
+  before = tab.screen()
+  tab.press("x")
+  expect tab.screen() == before
 }
 
 test "where no panel is in the way, the picture is neither moved nor shrunk" {

@@ -4,7 +4,7 @@ import ./rules/engineer
 import ./rules/grid { Spot }
 import ./rules/plots { Plot }
 import ./rules/survey { Outlook }
-import ./rules/works { Command, Works }
+import ./rules/works { Command, Verdict, Works }
 
 pub var outlook = Outlook(Works(:meadow))
 pub live works = @outlook.works
@@ -49,6 +49,13 @@ pub fn command(order: Command) {
   @outlook.obey(order)
 }
 
+// Calling off the last bite can bring the verdict of safe, with no tick between.
+pub fn stop_drill() {
+  before = @works.verdict()
+  command(:stop_drill)
+  greet_verdict(before)
+}
+
 // This isn't an order, so the engineer stays at work.
 pub fn look_ahead() { @outlook.look_ahead() }
 
@@ -64,11 +71,14 @@ fn tick() {
   is_held = @is_holding_by_key or (@is_holding and @pointed_at is not none)
   if is_held and @works.drill.is_ready() { bite() }
   heed_engineer()
-  was_undecided = @works.verdict() == :leaning
+  before = @works.verdict()
   @outlook.step()
+  greet_verdict(before)
+}
 
-  // The fall and the fireworks are shown at their own pace.
-  if was_undecided and @works.verdict() != :leaning {
+// The fall and the fireworks are shown at their own pace.
+fn greet_verdict(before: Verdict) {
+  if before == :leaning and @works.verdict() != :leaning {
     (@has_engineer, @is_hurrying) = (false, false)
   }
 }

@@ -11,6 +11,7 @@ import ./words
 type Control =
   | add_weight
   | lift_weight
+  | stop_drill
   | survey
   | engineer
   | hurry
@@ -27,6 +28,7 @@ const commands: List<Command<Control>> = [
   Command { id: :bite, label: "Take a bite", keys: "b" },
   Command { id: :add_weight, label: "Add weight", keys: "w" },
   Command { id: :lift_weight, label: "Lift weight", keys: "l" },
+  Command { id: :stop_drill, label: "Stop drill", keys: "x" },
   Command { id: :survey, label: "Survey", keys: "s" },
   Command { id: :engineer, label: "Call the engineer", keys: "e" },
   Command { id: :hurry, label: "Hurry", keys: "h" },
@@ -71,7 +73,7 @@ fn can_repeat(control: Control) -> Bool {
   match control {
     :bite => game.works.drill.is_ready()
     :aim(_, _) | :add_weight | :lift_weight => true
-    :survey | :engineer | :hurry | :restart | :help => false
+    :stop_drill | :survey | :engineer | :hurry | :restart | :help => false
   }
 }
 
@@ -79,6 +81,7 @@ fn use(control: Control) {
   match control {
     :add_weight => game.command(:add_weight)
     :lift_weight => game.command(:lift_weight)
+    :stop_drill => stop_drill()
     :survey => game.look_ahead()
     :engineer => game.toggle_engineer()
     :hurry => game.toggle_hurry()
@@ -87,6 +90,11 @@ fn use(control: Control) {
     :bite => game.bite()
     :aim(across, down) => game.nudge_aim(across, down)
   }
+}
+
+fn stop_drill() {
+  if game.works.tower.has_fallen() { return }
+  game.stop_drill()
 }
 
 pub view PlotPicker() {
@@ -116,6 +124,13 @@ pub view Toolbar() {
       data-tip="Take one weight off"
       disabled={@has_fallen or game.works.tower.weights == 0}
       on.click={use(:lift_weight)}
+    />
+    <Tool
+      label="Stop drill"
+      icon={icons.octagon_x}
+      data-tip="Call off every bite that hasn't been made"
+      disabled={@has_fallen}
+      on.click={use(:stop_drill)}
     />
     <Tool
       label="Survey"
@@ -172,10 +187,13 @@ view Help() {
         "The tower follows only as the cavity closes. That takes a day or two in yellow sand, and up to 20 days in red clay."
       </li>
       <li>
+        "Stop drill calls off every bite that hasn't been made yet, even the one that the drill is on its way to. It also sends the engineer away and ends a hold. Bites already made stay made."
+      </li>
+      <li>
         "The line under the advice describes a bite at your aim: whether it has any clay, and about how far it would turn the tower. “Low side!” warns that it's on the side that the tower leans toward."
       </li>
       <li>
-        "Survey tells what the tower will do if it's left alone, up to 60 days ahead, and dashes that on the pendulum's trace. Another bite, or a weight going on or off, puts it out of date. Surveys are unlimited, but they're counted."
+        "Survey tells what the tower will do if it's left alone, up to 60 days ahead, and dashes that on the pendulum's trace. Ordering or calling off a bite, or a weight going on or off, puts it out of date. Surveys are unlimited, but they're counted."
       </li>
       <li>
         "Past 1° the tower creeps further by itself, and at 8° it falls. Weights slow the creep."
