@@ -51,6 +51,7 @@ pub fn command(order: Command) {
 
 // Calling off the last bite can bring the verdict of safe, with no tick between.
 pub fn stop_drill() {
+  (@is_holding, @is_holding_by_key) = (false, false)
   before = @works.verdict()
   command(:stop_drill)
   greet_verdict(before)

@@ -42,12 +42,19 @@ pub var shows_help = false
 
 var is_bite_key_down = false
 
+// B may go on repeating after a stop, and that counts for nothing until it's pressed afresh.
+var is_bite_key_spent = false
+
 // A keyboard repeats only the last key that went down, so any other key ends a hold of B. A survey
 // mustn't, so the game then keeps up the hold itself.
 pub fn press_key(event: KeyEvent) {
   pressed = @listener.press(event, commands)
   if pressed == :survey { game.hold_by_key(@is_bite_key_down) } else { end_key_hold() }
-  if pressed == :bite { @is_bite_key_down = true }
+  if pressed == :bite {
+    if event.repeat and @is_bite_key_spent { return }
+    (@is_bite_key_down, @is_bite_key_spent) = (true, false)
+  }
+
   if pressed is some(control) and (not event.repeat or can_repeat(control)) { use(control) }
 }
 
@@ -94,7 +101,13 @@ fn use(control: Control) {
 
 fn stop_drill() {
   if game.works.tower.has_fallen() { return }
+  (@is_bite_key_down, @is_bite_key_spent) = (false, true)
   game.stop_drill()
+}
+
+// A browser gives no click for a finger while another one is holding the ground.
+fn stop_at_touch(event: PointerEvent) {
+  if event.touch { stop_drill() }
 }
 
 pub view PlotPicker() {
@@ -131,6 +144,7 @@ pub view Toolbar() {
       data-tip="Call off every bite that hasn't been made"
       disabled={@has_fallen}
       on.click={use(:stop_drill)}
+      on.pointerdown={stop_at_touch(event)}
     />
     <Tool
       label="Survey"

@@ -109,6 +109,83 @@ test "with no bite on order, a stop still sends the engineer away, and leaves a 
   expect tab.attribute("Hurry", "aria-pressed") == "true"
 }
 
+test "a stop ends the pointer's hold, which only a fresh press begins again" {
+  set_time_limit(480s)
+  tab = open_game()
+  looking.point_at(tab, -24.5, 10.5)
+  tab.pointer_down()
+  wait_for_day(tab, 3)
+  tab.press("x")
+  taken = grains_taken(tab)
+  wait(3s)
+  looking.point_at(tab, -20.5, 13.5)
+  wait(2s)
+  expect taken > 5 and grains_taken(tab) == taken
+
+  tab.pointer_up()
+  tab.pointer_down()
+  wait(3s)
+  expect grains_taken(tab) > taken + 5
+}
+
+test "a second finger can stop the drill while the first is holding it" {
+  set_time_limit(480s)
+  tab = open_game()
+  (x, y) = looking.pixel_for(-24.5, 10.5)
+  tab.finger_down(css("#world"), x, y)
+  wait_for_day(tab, 3)
+  tab.finger_down("Stop drill", 20.0, 10.0, finger: 2)
+  tab.finger_up(finger: 2)
+  taken = grains_taken(tab)
+  wait(3s)
+  expect taken > 5 and grains_taken(tab) == taken
+}
+
+fn repeat_b(tab: BrowserTab, seconds: Int) {
+  for _ in 0..seconds * 10 {
+    wait(100ms)
+    tab.key_repeat("b")
+  }
+}
+
+test "a stop ends a hold of B, though the key goes on repeating, and a survey doesn't revive it" {
+  set_time_limit(480s)
+  tab = open_game()
+  tab.press("up")
+  tab.key_down("b")
+  if each(false, true) {
+    tab.press("s")
+    wait(2s)
+  } else {
+    repeat_b(tab, 2)
+  }
+
+  if each(false, true) { tab.click("Stop drill") } else { tab.press("x") }
+  taken = grains_taken(tab)
+  wait(2s)
+  tab.press("s")
+  wait(2s)
+  repeat_b(tab, 3)
+  tab.press("s")
+  wait(2s)
+  expect taken > 5 and grains_taken(tab) == taken
+
+  tab.key_up("b")
+  tab.key_down("b")
+  repeat_b(tab, 3)
+  expect grains_taken(tab) > taken + 5
+}
+
+test "holding X stops the drill once, and doesn't call off a later order" {
+  set_time_limit(480s)
+  tab = open_game()
+  tab.key_down("x")
+  tap_at(tab, -24.5, 10.5)
+  tab.key_repeat("x")
+  wait(1s)
+  expect grains_taken(tab) == 5
+}
+
 test "calling off a stray bite gives back the verdict of safe at once" {
   set_time_limit(480s)
   tab = open_game()
