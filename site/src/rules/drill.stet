@@ -39,6 +39,7 @@ pub type Drill {
 }
   claim 0 <= @elapsed < @phase.ticks
   claim not @is_called_off or @phase is :driving | :swinging | :sliding_in
+  claim if @phase is :driving | :driving_back { @aim.side() != @last_aim.side() }
 
 // The bites that it has been sent for and hasn't yet made, in order. It may be on its way to the
 // first of them.
@@ -136,6 +137,8 @@ fn Drill.is_driving_away_from_next_order(self) -> Bool {
 
 // The picture has already shown this tick's share of the move, so there's that to undo as well.
 fn Drill.turn_back(edit self) {
+  proved require @is_called_off or @phase == :driving_back
+
   if @phase != :sliding_in { (@aim, @last_aim) = (@last_aim, @aim) }
   @is_called_off = false
   @elapsed = @phase.ticks - (@elapsed + 1)
@@ -147,6 +150,8 @@ fn Drill.turn_back(edit self) {
 }
 
 fn Drill.start_next_order(edit self) -> Phase {
+  proved require @phase == :parked
+
   if @orders.is_empty() { return :parked }
   @last_aim = @aim
   @aim = @orders.remove(0)

@@ -160,6 +160,14 @@ pub fn Works.obey(edit self, command: Command) {
     identical(@drill, old @drill)
   }
 
+  // The harm would be for a stop to move a grain, or to change the record, the tower or its luck.
+  claim command != :stop_drill or identical(self, Works { ..old self, drill: @drill })
+
+  // Calling off a stray bite costs no calm days, so it gives back the verdict that it withdrew.
+  claim if command == :stop_drill and old @watch.is_safe() and old @tower.weights == 0 {
+    @verdict() == :safe
+  }
+
   if @tower.has_fallen() { return }
   match command {
     :bite(wanted) => if @aim_for(wanted) is some(aim) { @drill.order(aim) }
@@ -192,6 +200,11 @@ pub fn Works.step(edit self) {
 
   claim if not old @tower.has_fallen() and @drill.errands() == old @drill.errands() {
     @drill.errands().is_empty() or @drill.longest_wait() < old @drill.longest_wait()
+  }
+
+  // A stopped drill has no errand. Until it's sent again, it gains none and takes nothing.
+  claim if old @drill.errands().is_empty() {
+    @ground.spoil == old @ground.spoil and @drill.errands().is_empty()
   }
 
   // Left alone, a safe tower loses no more of its ground, at this tick or a later one.
