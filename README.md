@@ -61,7 +61,9 @@ These hold for every game on the three plots, whatever the orders. A tick is a t
 
 - **Each grain that the plot began with is still there exactly once, as itself,** in the ground or in the buckets, and there are no others. So the two always add up to the starting count. The rock never moves.
 - **The drill takes only grains at its tip,** which is one cell and the four that touch it. A bite changes no other cell, and takes all the grains there unless the buckets fill. The buckets gain nothing at any other time, and lose nothing.
-- **The drill bites only where it was sent, and only when it was sent.** It bites once for each order that it takes, in turn, and no more than 68 ticks pass between bites while one is waiting. It takes an order unless four are waiting, the buckets are full, the tower has fallen, or nothing in that column is in reach. An order for a place in reach goes to that very place. How shallow the slab lets it go is only tested.
+- **The drill bites only where it was sent, and only when it was sent.** It bites once for each order that it takes and that isn't called off, in turn, and no more than 68 ticks pass between bites while one is waiting. It takes an order unless four are waiting, the buckets are full, the tower has fallen, or nothing in that column is in reach. An order for a place in reach goes to that very place. How shallow the slab lets it go is only tested.
+- **A stop calls off every bite that hasn't been made, and no grain leaves the ground until the drill is sent again.** That the engineer and a hold don't then send it is only tested.
+- **A stop changes nothing but the drill:** no grain, no weight, and nothing in the record or the count of calm days. So a verdict of safe that was only waiting for a bite comes at once. After a fall it changes nothing. How the rig and its auger go back is only tested.
 - **Each grain that's taken leaves a cavity, which closes within 2 days in sand, and after 7 to 20 days in clay.** That's so with full buckets too, until a fall stops the clock. How far the tower then moves is only tested.
 - **The tower is declared safe exactly when** it has no weights on, no bite is on order, and for the last 21 days it has been within 0.5° of upright, moved no more than 0.01° in a day, carried no weights and had no grain taken. So the verdict is withdrawn if any of those stops being true. **No cavity is open under a safe tower, and the drill takes nothing more unless it's sent again.**
 - **The tower falls exactly when it leans by 8°,** to either side, and after that nothing in the rules changes.
@@ -72,7 +74,7 @@ These hold for every game on the three plots, whatever the orders. A tick is a t
 - **A step left or right always moves the aim,** anywhere in the drill's range, even through a column that has nothing in reach. That the arrow keys take those steps is only tested.
 - **While a standing tower leans more than 0.5° with weights on its low side, the advice is to lift them,** however full the buckets are. Past 7°, it's to add a weight whenever one can be added. Otherwise, with full buckets and such a lean, it's as the rules above say. The rest of the advice, showing it and highlighting Start again are only tested.
 - **While a survey stands, the tower has the lean that it gave for each tick, and ends with its verdict, day, lean and weights.** The survey goes at that tick. It looks exactly 60 days ahead unless a fall or the verdict of safe comes first. Its words and its dashed line are only tested.
-- **A survey lapses exactly when the drill takes another order or the weights change.**
+- **A survey lapses exactly when the drill takes another order, a bite is called off or the weights change.**
 - **Surveying changes nothing in the ground, the tower, the drill, the record or the luck to come,** and orders and ticks do the same with a survey as without one. Each survey adds one to the count, and a tower that's safe or fallen can't be surveyed. That the button and the key leave the engineer and a hold alone is only tested.
 - **The reading at the aim begins "Clay" exactly when a bite there would take clay,** even if the buckets have room for only part of it. It's missing only when the drill has nowhere to go. If the bite would take a grain within 36 of the middle, on a side that the tower leans toward by more than 0.5°, it ends "Low side!" The rest of its words, its figure, and that it's for B's aim are only tested.
 - **The movement and the count of calm days** are worked out rightly from the record. Printing them is only tested.
@@ -88,14 +90,19 @@ The compiler also checks that the page saves nothing, and that only two of its f
 - The drill passes under the slab, even if that has sunk a little since the order was given. After many bites in clay, an order that has waited its turn can graze the slab's corner.
 - A press or a key sends the drill to the right place, and hovering doesn't send it. The engineer stops when the player steps in.
 - A hold, by pointer or by B, makes at most the bite that's already ordered once it's let go. It keeps to its ground while a phone's picture slides, or another finger touches the sky, and goes on through a survey.
+- Stop drill and X send the engineer away and end a hold, even while B goes on repeating or a finger stays on the ground. However the drill is sent and stopped, the rig never jumps, and never moves with its auger in the ground.
 - Only starting again or going to another tower loses a game. Losing the GPU doesn't, and replays nothing.
-- From 568×320 to a desktop, either way up, no panel covers another, any grain in the drill's range, or the tower and its flag at any lean that it can stand. That's tried in 84 windows in Chromium, and on generated windows and panels. At 568×320 and 320×568, the advice, the longest reading, a survey's words and line, and the seven buttons' names all show at once. Where no panel is in the way, the picture is neither moved nor shrunk.
+- From 568×320 to a desktop, either way up, no panel covers another, any grain in the drill's range, or the tower and its flag at any lean that it can stand. That's tried in 94 windows in Chromium, and on generated windows and panels. At 568×320 and 320×568, the advice, the longest reading, a survey's words and line, and the eight buttons' names all show at once. Where no panel is in the way, the picture is neither moved nor shrunk.
 - The page's figures, its advice and its pictures. Tests look for the tower, each grain, a cavity, the spoil, the rig and its auger, the weights, the pendulum, the trace with its dots for sand and clay and its dashed line, the loupe, the rubble and some of the scenery. The swifts, the weather, the dust and the fireworks are tested only for when and where they're sketched, and nothing has been run on a real GPU.
 
 ## Choices that the brief left open
 - A tower that's held by weights or still being drilled isn't counted as calm, and the verdict waits for any bite that's been ordered. The watch is a day longer than the slowest cavity, so it can't end with one open.
 - The buckets hold 480 grains, and the drill stops when they're full.
 - The drill is straight and has to clear the slab, so a press that's out of reach goes to the nearest column that isn't, and then up or down it.
+- A rig that's stopped while it drives or swings goes back to its last aim, at the same pace. It turns round again if a new order is for the far side. An auger that has just bitten finishes turning, for about half a day, before it slides out.
+- A verdict of safe that comes with a stop ends Hurry, as any verdict does. Otherwise a stop leaves Hurry alone.
+- Stop drill acts as soon as a finger touches it, since a browser gives no click while another finger is holding the ground.
+- The ripples that invite a first bite don't come back if a stop leaves the drill aimed somewhere else.
 - Where a panel would hide the tower or the drill's range, the picture slides and shrinks to fit below the top two panels or between them. The rig and its buckets may then be behind one. If the logbook grows, the picture makes way, and stays so until the window's size changes. In a window so small that this would halve the picture, it's left as it is.
 - "The survey is out of date." stays until the next survey or a new game, even past a verdict. A lean or a turn of exactly nothing reads "0.00°", with no side.
 - The survey's words are under the trace, which makes room for them. While a survey stands, the pen is faint and lower on the paper, with the dashed line above it.
