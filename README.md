@@ -57,30 +57,44 @@ One line describes a bite at the place where B would send the drill, as the grou
 - **If the bite would take nothing,** it says that there are only cavities. There's no line after a fall, with full buckets, or when nothing in that column is in reach.
 
 ## What's proved
-These hold for every game on the three plots, whatever the orders. A tick is a twentieth of a day.
+These hold for every game on the three plots, whatever the orders. Time moves in ticks, 20 to a day. The record is the history that the pendulum's trace is drawn from.
 
-- **Each grain that the plot began with is still there exactly once, as itself,** in the ground or in the buckets, and there are no others. So the two always add up to the starting count. The rock never moves.
-- **The drill takes only grains at its tip,** which is one cell and the four that touch it. A bite changes no other cell, and takes all the grains there unless the buckets fill. The buckets gain nothing at any other time, and lose nothing.
-- **The drill bites only where it was sent, and only when it was sent.** It bites once for each order that it takes and that isn't called off, in turn, and no more than 68 ticks pass between bites while one is waiting. It takes an order unless four are waiting, the buckets are full, the tower has fallen, or nothing in that column is in reach. An order for a place in reach goes to that very place. How shallow the slab lets it go is only tested.
-- **A stop calls off every bite that hasn't been made, and no grain leaves the ground until the drill is sent again.** That the engineer and a hold don't then send it is only tested.
-- **A stop changes nothing but the drill:** no grain, no weight, and nothing in the record or the count of calm days. So a verdict of safe that was only waiting for a bite comes at once. After a fall it changes nothing. How the rig and its auger go back is only tested.
-- **Each grain that's taken leaves a cavity, which closes within 2 days in sand, and after 7 to 20 days in clay.** That's so with full buckets too, until a fall stops the clock. How far the tower then moves is only tested.
-- **The tower is declared safe exactly when** it has no weights on, no bite is on order, and for the last 21 days it has been within 0.5° of upright, moved no more than 0.01° in a day, carried no weights and had no grain taken. So the verdict is withdrawn if any of those stops being true. **No cavity is open under a safe tower, and the drill takes nothing more unless it's sent again.**
-- **The tower falls exactly when it leans by 8°,** to either side, and after that nothing in the rules changes.
-- **Weights go only on the high side,** up to six, and move only when they're ordered to. At a lean of 4° or more, each one there lessens the strain that makes the ground creep, and six don't end it. No order changes anything about the tower but its weights. That this adds up to more days is only tested, as is what weights do below 4°.
-- **The record gains the tower's true lean at every tick** until it falls, with its weights. No entry is ever changed or dropped.
-- **A bite is recorded as clay exactly when it took any,** as sand if it took only sand, and not at all if it took nothing. Every cavity that's open in clay has a clay mark at its tick. Drawing the marks in red and yellow is only tested.
-- **The ticks that the trace's line joins** run in order from the first to the latest. For any tick that's left out, one within a 300th of the history leans at least as far left, and one at least as far right. Drawing the line is only tested.
-- **A step left or right always moves the aim,** anywhere in the drill's range, even through a column that has nothing in reach. That the arrow keys take those steps is only tested.
-- **While a standing tower leans more than 0.5° with weights on its low side, the advice is to lift them,** however full the buckets are. Past 7°, it's to add a weight whenever one can be added. Otherwise, with full buckets and such a lean, it's as the rules above say. The rest of the advice, showing it and highlighting Start again are only tested.
-- **While a survey stands, the tower has the lean that it gave for each tick, and ends with its verdict, day, lean and weights.** The survey goes at that tick. It looks exactly 60 days ahead unless a fall or the verdict of safe comes first. Its words and its dashed line are only tested.
-- **A survey lapses exactly when the drill takes another order, a bite is called off or the weights change.**
-- **Surveying changes nothing in the ground, the tower, the drill, the record or the luck to come,** and orders and ticks do the same with a survey as without one. Each survey adds one to the count, and a tower that's safe or fallen can't be surveyed. That the button and the key leave the engineer and a hold alone is only tested.
-- **The reading at the aim begins "Clay" exactly when a bite there would take clay,** even if the buckets have room for only part of it. It's missing only when the drill has nowhere to go. If the bite would take a grain within 36 of the middle, on a side that the tower leans toward by more than 0.5°, it ends "Low side!" The rest of its words, its figure, and that it's for B's aim are only tested.
-- **The movement and the count of calm days** are worked out rightly from the record. Printing them is only tested.
-- **Starting a game, an order, a tick and the engineer's choice never panic or hang,** short of running out of memory. That doesn't cover making a survey, the panels or the pictures, whose claims are only about calls that return.
+The proofs are about the game's rules. **How presses and keys become orders, and how the page prints and draws the results, is only tested.** That includes a stop ending a hold and sending the engineer away, and a survey leaving both alone.
 
-The compiler also checks that the page saves nothing, and that only two of its functions give orders: one for the player and one for the engineer.
+**The ground and the drill**
+- **No grain is made, lost or swapped for another.** Each is in the ground or in the buckets, so the two always add up to the starting count. The rock never moves.
+- **The drill takes only grains at its tip,** which is one cell and the four that touch it. A bite takes all of those unless the buckets fill, and changes no other cell. The buckets gain grains in no other way, and lose none.
+- **The drill bites only where it was sent, once for each order, in turn.** While an order is waiting, the next bite comes within 3.4 days, unless the tower falls first.
+- **It accepts every order,** unless four are waiting, the buckets are full, the tower has fallen, or nothing in that column is in reach. An order for a place in reach goes to that very place. How near the slab it can reach is only tested.
+- **A stop calls off every bite that hasn't been made, and no grain leaves the ground until the drill is sent again.**
+- **A stop moves no grain or weight, and changes neither the record nor the calm days.** So a verdict of safe that was only waiting for a bite comes at once. Where the rig and its auger then go is only tested.
+- **Each grain that's taken leaves a cavity, which closes within 2 days in sand, and after 7 to 20 days in clay.** How far the tower then moves, and which way, is only tested.
+
+**The tower**
+- **It's declared safe exactly when** it has no weights on, no bite is on order, and the last 21 days were calm. Calm means within 0.5° of upright, moving no more than 0.01° in a day, with no weights on and no grain taken. The verdict is withdrawn if any of that stops being true.
+- **No cavity is open under a safe tower,** and the drill takes nothing more unless it's sent again.
+- **It falls exactly when it leans by 8°,** to either side. After that, no order or passing day changes the game.
+- **Weights go on only at the high side,** up to six, and go on or off only when that's ordered. At a lean of 4° or more, each one on the high side lessens the strain that makes the ground creep, and six don't end it. That this buys days is only tested, as is what weights do below 4°.
+
+**The record**
+- **It gains the tower's true lean and its weights at every tick,** until a fall. No entry is ever changed or dropped, and the daily movement and the calm days are worked out rightly from it.
+- **A bite is recorded as clay if it took any,** as sand if it took only sand, and not at all if it took nothing.
+- **The trace's line drops no swing.** A long history is drawn through fewer points, but they run in order from the start to today, and keep the furthest lean each way in every 300th of it.
+
+**The survey**
+- **While it stands, the tower does just what it said,** tick by tick, and ends with its verdict, day, lean and weights. The survey then goes. It looks exactly 60 days ahead, unless a fall or the verdict of safe comes first.
+- **It lapses exactly when the drill accepts another order, a bite is called off or the weights change.**
+- **Surveying changes nothing in the game, then or later,** but for adding one to the count of surveys. A tower that's safe or fallen can't be surveyed.
+
+**The advice and the aim**
+- **While a standing tower leans more than 0.5° with weights on its low side, the advice is to lift them,** however full the buckets are. Past 7°, it's to add a weight whenever one can be added. With full buckets, it follows the numbered list above. The rest of the advice is only tested.
+- **The reading at the aim begins "Clay" exactly when a bite there would take clay,** as the ground lies now. It's missing only when the drill has nowhere to go.
+- **The reading warns "Low side!"** if the aim is within 36 grains of the middle, the bite would take something, and the tower leans that way by more than 0.5°. That it warns at no other time is only tested, as are its figure and its other words.
+- **The aim never sticks on its way left or right across the drill's range,** even at a column that has nothing in reach.
+
+**Setting up a plot, an order, a tick and the engineer's choice never crash or hang,** short of running out of memory. That isn't proved of making a survey, the panels or the pictures, and nor is it proved that the engineer chooses well.
+
+The compiler also checks that the page saves nothing, and that every order goes through one of two functions: the player's or the engineer's.
 
 ## What's only tested
 - The ground comes to rest, flat under the slab and with no steep banks. The tower settles on it, and a bite under the high side eases the lean.
