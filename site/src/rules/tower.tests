@@ -1,3 +1,4 @@
+import ./engineer
 import ./plots { Plot }
 import ./works { Works }
 
@@ -82,4 +83,41 @@ test "the tower comes to rest on its bed, bent back by 0.05° for each weight" {
   bed = Footing.on(ground)
   expect (tower.lean - (bed.lean() - 100_000)).abs() < 16
     and (tower.depth - bed.depth).abs() < 0.001
+}
+
+// Taps 20.5 grains left every 6 days, 50 times, going round five depths from 18.5 to 30.5.
+fn after_slow_bites() -> Works {
+  var job = Works(:marsh, seed: 2)
+  for bite in 0..50 {
+    job.obey(:bite(grid.Spot { column: 83, row: 28 + bite % 5 * 3 }))
+    for _ in 0..6 * 20 { job.step() }
+  }
+
+  job
+}
+
+test "a tower that's left alone after a long game of slow bites still creeps, and falls" {
+  set_time_limit(120s)
+  var job = after_slow_bites()
+  while job.verdict() == :leaning and job.day() < 500 { job.step() }
+  expect job.verdict() == :fallen and job.tower.lean > 0 and job.day() < 500
+  expect job.ground.cells.count(cell => cell.is_grain()) + job.ground.spoil.size
+    == Works(:marsh).ground.cells.count(cell => cell.is_grain())
+}
+
+test "weights swing a tower to and fro 25 times, and no swing takes more than 160 days" {
+  set_time_limit(240s)
+  var job = Works(:marsh, seed: 2)
+  while job.verdict() == :leaning {
+    if engineer.next_command(job) is some(command) { job.obey(command) }
+    job.step()
+  }
+
+  for swing in 0..25 {
+    (way, last_day) = (if swing % 2 == 0 { -1 } else { 1 }, job.day() + 160)
+    for _ in 0..6 { job.obey(:add_weight) }
+    while job.tower.lean * way < degree and job.day() < last_day { job.step() }
+    expect (swing, job.tower.lean * way >= degree) == (swing, true)
+    for _ in 0..6 { job.obey(:lift_weight) }
+  }
 }
