@@ -6,10 +6,37 @@ import ./footing
 import ./grid { Column, Side, Spot }
 import ./ground { Ground, has_only_shifted }
 
+// Every column under the slab has soil to give, and room to take more.
+pub spec fn has_soft_bed(ground: Ground) -> Bool {
+  every column: Column {
+    if 72 <= column < 136 {
+      0 < ground.top(column) < 55
+        and ground.at(Spot { column, row: ground.top(column) }).is_soil()
+        and ground.at(Spot { column, row: ground.top(column) + 1 }).is_soil()
+    }
+  }
+}
+
+// One of the slab's last 12 columns on this side has sunk by a grain. The rest of its bed is as
+// high as it was, but perhaps at the very middle, which has next to no say in the lean.
+pub spec fn has_given_way(before: Ground, after: Ground, side: Side) -> Bool {
+  any sunk: Column {
+    (if side == :left { 72 <= sunk < 84 } else { 124 <= sunk < 136 })
+      and (every column: Column {
+        if 72 <= column < 103 or 105 <= column < 136 {
+          after.top(column) == before.top(column) + Int(column == sunk)
+        }
+      })
+  }
+}
+
 // Each grain along a curved line moves up one place, from under the slab's edge to the lawn beside
 // it, which heaves by one grain. Nothing moves if rock is in the way or the heap is too high.
 pub fn squeeze_out(edit ground: Ground, side: Side, edit rng: Rng) {
   claim has_only_shifted(old ground, ground)
+
+  // The harm would be a tower that stops creeping because of what has heaved or sunk before.
+  claim if has_soft_bed(old ground) { has_given_way(old ground, ground, side) }
 
   inlet = column_from_edge(side, -rng.below(12))
   outlet = column_from_edge(side, 2 + rng.below(14))

@@ -106,6 +106,12 @@ pub fn Tower.step(edit self, edit ground: Ground, edit rng: Rng) {
     @strain == built - grain_strain
   }
 
+  // Strain is never used up for nothing: the bed sinks on the side that bears the load.
+  spec loaded = if old @lean + old @weights * 450_000 > 0 { Side.right } else { Side.left }
+  claim if built >= grain_strain and creep.has_soft_bed(old ground) {
+    creep.has_given_way(old ground, ground, loaded)
+  }
+
   load = load_of(@lean, @weights)
   @strain += overload(@lean, @weights) * @softness
   if @strain >= grain_strain {
