@@ -31,6 +31,13 @@ It's written in Stet, and needs a browser with WebGPU.
 - **A bite is marked as clay if any grain that it took was clay,** and as sand only if all were sand. One that takes nothing has no dot.
 - **In every window from 568×320 to a desktop, either way up,** the whole tower is in view, and so is each grain in the drill's range, down to the rock, where it takes a press. The advice, the survey's words and the reading at the aim can be read whole, and every button has its name.
 
+### The creep
+Past 1°, the tower squeezes soil out from under its low edge, which heaves beside it.
+
+- **The same lean and weights make it creep about as fast late in a game as early,** to either side. So a tower that's left alone past 1° with no weights keeps creeping until it falls, however the game went before.
+- **The rig stays in plain view.** A heap is at most 10 grains high, and reaches no further than the nose of the rig's tracks. Once it's that high, the soil goes under the middle of the slab instead.
+- **So the ground is never used up,** however long the tower is swung to and fro. Full heaps and full buckets sink the slab by about 14 grains, and the rock is 36 below where it starts.
+
 ### Stopping the drill
 Stop drill calls off every bite that's been ordered and not yet made, whoever ordered it. That includes the one that the drill is on its way to, up to the moment when its grains are taken.
 
@@ -74,6 +81,7 @@ The proofs are about the game's rules. **How presses and keys become orders, and
 - **It's declared safe exactly when** it has no weights on, no bite is on order, and the last 21 days were calm. Calm means within 0.5° of upright, moving no more than 0.01° in a day, with no weights on and no grain taken. The verdict is withdrawn if any of that stops being true.
 - **No cavity is open under a safe tower,** and the drill takes nothing more unless it's sent again.
 - **It falls exactly when it leans by 8°,** to either side. After that, no order or passing day changes the game.
+- **The strain that makes it creep is never spent for nothing.** Each time that enough has built up, the bed sinks by one grain near its loaded edge, and is otherwise unchanged but at the very middle. That holds however high the heaps are, so long as every column under the slab has two grains' depth of soil and room above it. That they always do, and how fast the tower then turns, are only tested.
 - **Weights go on only at the high side,** up to six, and go on or off only when that's ordered. At a lean of 4° or more, each one on the high side lessens the strain that makes the ground creep, and six don't end it. That this buys days is only tested, as is what weights do below 4°.
 
 **The record**
@@ -100,6 +108,7 @@ The compiler also checks that the page saves nothing, and that every order goes 
 - The ground comes to rest, flat under the slab and with no steep banks. The tower settles on it, and a bite under the high side eases the lean.
 - Hasty bites at many places in clay tip the tower the other way, and the same haste in sand doesn't.
 - Left alone, each tower falls. On all three plots, one weight buys time, and a full stack at least doubles its time and doesn't save it.
+- The creep keeps its pace, and the heaps keep clear of the rig, through thousands of days of swings, with full buckets, and with a pit dug beside the slab.
 - The engineer saves all three towers, which then stay still.
 - The drill passes under the slab, even if that has sunk a little since the order was given. After many bites in clay, an order that has waited its turn can graze the slab's corner.
 - A press or a key sends the drill to the right place, and hovering doesn't send it. The engineer stops when the player steps in.

@@ -256,6 +256,30 @@ test "left alone, the marsh tower falls in a heap on its low side, and can be pu
   expect not is_sky(color_at(tab, 10.0, -50.0)) and is_grass(color_at(tab, 70.0, -3.0))
 }
 
+test "in a long game the rig stays in view beside the highest heap, and the tower still falls" {
+  set_time_limit(480s)
+  tab = open_game()
+  tab.set_frame_rate(4)
+  tab.click("Marsh")
+  tab.click("Hurry")
+  for bite in 0..50 {
+    tap_at(tab, -20.5, 18.5 + F64(bite % 5 * 3))
+    wait(1500ms)
+  }
+
+  // This brings the rig round to the heap, and does little else.
+  wait(15s)
+  tap_at(tab, 40.5, 20.5)
+  wait(2s)
+  draw_frames(tab)
+  expect is_clay(color_at(tab, 43.5, -8.5))
+  expect [60.0, 67.0].all(x => is_yellow(color_at(tab, x, -5.0)))
+
+  expect becomes_true(30s, () => tab.has_text(css(".advice"), "The tower has fallen."))
+  expect tab.texts(css(".figure"))[0].ends_with("° right")
+  expect tab.texts(css(".tally")) == ["7,202 in the ground + 237 in buckets = 7,439"]
+}
+
 test "once the buckets are full and the tower still leans, Start again is highlighted" {
   set_time_limit(480s)
   tab = open_game()

@@ -105,19 +105,54 @@ test "a tower that's left alone after a long game of slow bites still creeps, an
     == Works(:marsh).ground.cells.count(cell => cell.is_grain())
 }
 
-test "weights swing a tower to and fro 25 times, and no swing takes more than 160 days" {
-  set_time_limit(240s)
+fn saved_marsh() -> Works {
   var job = Works(:marsh, seed: 2)
   while job.verdict() == :leaning {
     if engineer.next_command(job) is some(command) { job.obey(command) }
     job.step()
   }
 
-  for swing in 0..25 {
-    (way, last_day) = (if swing % 2 == 0 { -1 } else { 1 }, job.day() + 160)
-    for _ in 0..6 { job.obey(:add_weight) }
-    while job.tower.lean * way < degree and job.day() < last_day { job.step() }
-    expect (swing, job.tower.lean * way >= degree) == (swing, true)
-    for _ in 0..6 { job.obey(:lift_weight) }
+  job
+}
+
+// Drags the tower over with six weights until it leans this far toward them, and lifts them.
+fn swing(edit job: Works, lean: Int) {
+  for _ in 0..6 { job.obey(:add_weight) }
+  (way, last_day) = (Int(job.tower.weights).clamp(-1, 1), job.day() + 160)
+  while job.tower.lean * way < lean and job.day() < last_day { job.step() }
+  expect job.tower.lean * way >= lean
+  for _ in 0..6 { job.obey(:lift_weight) }
+}
+
+test "weights swing a tower to and fro 25 times, and no swing takes more than 160 days" {
+  set_time_limit(240s)
+  var job = saved_marsh()
+  for earlier in 0..25 {
+    swing(edit job, degree)
+    expect (job.tower.lean < 0) == (earlier % 2 == 0)
   }
+}
+
+test "after years of swings and any number of bites, weights and the creep work as fast as ever" {
+  set_time_limit(240s)
+  (swings, grains) = each((17, 480), (18, 480), (20, 200), (41, 0))
+  var job = saved_marsh(), rng = random.new(swings)
+  for _ in 0..swings { swing(edit job, degree) }
+
+  // These bites are near the middle or beside the slab, so they leave the tower nearly upright.
+  while job.ground.spoil.size < grains {
+    distance = if rng.chance(0.7) { rng.below(12) } else { 38 + rng.below(4) }
+    column = grid.middle + grid.sign_of(job.tower.high_side()) * distance
+    job.obey(:bite(grid.Spot { column, row: rng.below(grid.rows) }))
+    for _ in 0..100 { job.step() }
+  }
+
+  for _ in 0..400 { job.step() }
+  swing(edit job, 1_800_000)
+  for _ in 0..100 { job.step() }
+
+  // On the marsh, a fresh tower's lean beyond 1° doubles in about 102 days.
+  (start, doublings) = (job.day(), (7e6 / F64(job.tower.lean.abs() - degree)).log2())
+  while job.verdict() == :leaning and job.day() < start + 1000 { job.step() }
+  expect job.verdict() == :fallen and 90.0 < F64(job.day() - start) / doublings < 115.0
 }
