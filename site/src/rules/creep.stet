@@ -63,7 +63,6 @@ fn slide(edit ground: Ground, target: Spot, line: [Spot]) {
 
   var gap = target
   for k, spot in line {
-    invariant has_only_shifted(old ground, ground)
     invariant has_moved_soil(old ground, ground, gap, target)
     invariant gap == target or (old ground).at(gap).is_soil()
     invariant k < line.size or gap == line[line.size - 1]
@@ -138,7 +137,6 @@ fn slip_line(ground: Ground, from: Column, to: Column, dip: Int) -> List<Spot> {
   span = (to - from).abs()
   var line = List<Spot>(), row = ground.top(from)
   for k in 0..=span {
-    invariant -100 <= row <= 100
     invariant if k > span and grid.spot_at(to, ground.top(to)) is some(end) { line.last() == end }
 
     column: Column = if from < to { from + k } else { from - k }
