@@ -55,3 +55,31 @@ test "a tower isn't declared safe while the drill is on its way to bites that wi
   while job.verdict() == :leaning and job.day() < 600 { job.step() }
   expect job.verdict() == :fallen
 }
+
+test "she lifts the weights that have dragged a tower over before she drills, and saves it" {
+  set_time_limit(120s)
+  var job = Works(:marsh, seed: 2)
+  work_until_verdict(edit job)
+  while job.day() < 76 { job.step() }
+  expect job.verdict() == :safe
+  for _ in 0..6 { job.obey(:add_weight) }
+  while job.day() < 314 { job.step() }
+  expect -7_560_000 <= job.tower.lean < -7_550_000 and job.tower.weights == -6
+
+  while job.verdict() == :leaning and job.day() < 500 {
+    if next_command(job) is some(command) { job.obey(command) }
+    job.step()
+    if job.tower.weights < 0 and job.tower.lean < 0 {
+      expect job.day() < 318 and job.ground.spoil.size == 105
+    }
+  }
+
+  expect job.verdict() == :safe
+}
+
+test "called at once on a first visit, she takes 75, 95 and 105 grains to save the three towers" {
+  (plot, seed, grains) = each((Plot.meadow, 1, 75), (Plot.harbor, 2, 95), (Plot.marsh, 2, 105))
+  var job = Works(plot, seed: seed)
+  work_until_verdict(edit job)
+  expect job.verdict() == :safe and job.ground.spoil.size == grains
+}
