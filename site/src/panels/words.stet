@@ -1,11 +1,12 @@
 // The figures and the advice that the page shows.
 import ../rules/calendar { ticks_per_day }
+import ../rules/engineer
 import ../rules/footing { degree }
 import ../rules/ground { Cell, Ground }
 import ../rules/plots { Plot }
 import ../rules/survey { Ending, Survey }
 import ../rules/watch { lean_limit }
-import ../rules/works { Works }
+import ../rules/works { Command, Works }
 
 // An angle is rounded away from zero, so one that's over a limit never reads as if it were on it.
 pub fn degrees(angle: Int, places: Int) -> Text {
@@ -95,6 +96,15 @@ pub fn advice(job: Works, surveys: Int = 0) -> Text {
       while_leaning(job)
     }
   }
+}
+
+// The harm would be for the engineer to work against the advice. She decides every half day.
+pub proof fn engineer_heeds_advice_to_lift(job: Works, surveys: Int) {
+  require advice(job, surveys: surveys) == "The weights are on the low side now. Lift them off!"
+    or advice(job, surveys: surveys)
+      == "It's upright. Lift the weights off, so that it stands by itself."
+  claim engineer.next_command(job)
+    == if job.now() % 10 == 0 { some(Command.lift_weight) } else { none }
 }
 
 fn cost(grains: Int, surveys: Int) -> Text {

@@ -15,6 +15,13 @@ pub fn next_command(job: Works) -> Command? {
   claim never panics
   claim terminates
 
+  // Weights on the low side, or on a tower that's upright, come off before she does anything else.
+  spec lean = job.tower.lean
+  spec weights = job.tower.weights
+  claim if weights * lean > 0 or (weights != 0 and lean.abs() <= 500_000) {
+    result == if job.now() % 10 == 0 { some(Command.lift_weight) } else { none }
+  }
+
   if job.now() % (ticks_per_day / 2) != 0 { return none }
   if weights_command(job) is some(command) { return command }
   expected = lean_at_rest(job.ground)
