@@ -28,6 +28,7 @@ It's written in Stet, and needs a browser with WebGPU.
   3. If any cavity is open, that the drill can take no more.
   4. If the lean is 1° or less, that weights can still draw it upright.
   5. Otherwise, to start again. That button is highlighted for as long as this shows, as it is after a fall.
+- **While the advice is to lift the weights, the engineer's only order is to lift one.** She lifts one every half day.
 - **A bite is marked as clay if any grain that it took was clay,** and as sand only if all were sand. One that takes nothing has no dot.
 - **In every window from 568×320 to a desktop, either way up,** the whole tower is in view, and so is each grain in the drill's range, down to the rock, where it takes a press. The advice, the survey's words and the reading at the aim can be read whole, and every button has its name.
 
@@ -96,11 +97,12 @@ The proofs are about the game's rules. **How presses and keys become orders, and
 
 **The advice and the aim**
 - **While a standing tower leans more than 0.5° with weights on its low side, the advice is to lift them,** however full the buckets are. Past 7°, it's to add a weight whenever one can be added. With full buckets, it follows the numbered list above. The rest of the advice is only tested.
+- **While the advice is to lift the weights,** from the low side or from an upright tower, the engineer chooses to lift one every half day, and gives no other order.
 - **The reading at the aim begins "Clay" exactly when a bite there would take clay,** as the ground lies now. It's missing only when the drill has nowhere to go.
 - **The reading warns "Low side!"** if the aim is within 36 grains of the middle, the bite would take something, and the tower leans that way by more than 0.5°. That it warns at no other time is only tested, as are its figure and its other words.
 - **The aim never sticks on its way left or right across the drill's range,** even at a column that has nothing in reach.
 
-**Setting up a plot, an order, a tick and the engineer's choice never crash or hang,** short of running out of memory. That isn't proved of making a survey, the panels or the pictures, and nor is it proved that the engineer chooses well.
+**Setting up a plot, an order, a tick and the engineer's choice never crash or hang,** short of running out of memory. That isn't proved of making a survey, the panels or the pictures, and nor is it proved that the engineer's other choices are good.
 
 The compiler also checks that the page saves nothing, and that every order goes through one of two functions: the player's or the engineer's.
 
@@ -109,7 +111,7 @@ The compiler also checks that the page saves nothing, and that every order goes 
 - Hasty bites at many places in clay tip the tower the other way, and the same haste in sand doesn't.
 - Left alone, each tower falls. On all three plots, one weight buys time, and a full stack at least doubles its time and doesn't save it.
 - The creep keeps its pace, and the heaps keep clear of the rig, through thousands of days of swings, with full buckets, and with a pit dug beside the slab.
-- The engineer saves all three towers, which then stay still.
+- The engineer saves all three towers, which then stay still, and one that weights have dragged over to 7.6°.
 - The drill passes under the slab, even if that has sunk a little since the order was given. After many bites in clay, an order that has waited its turn can graze the slab's corner.
 - A press or a key sends the drill to the right place, and hovering doesn't send it. The engineer stops when the player steps in.
 - A hold, by pointer or by B, makes at most the bite that's already ordered once it's let go. It keeps to its ground while a phone's picture slides, or another finger touches the sky, and goes on through a survey.

@@ -29,9 +29,10 @@ pub fn next_command(job: Works) -> Command? {
   :bite(try best_bite(job, if expected > 0 { :left } else { :right }))
 }
 
-// She keeps two weights on for each degree of lean past the first. The slack between adding and
-// lifting keeps her from dithering, since each weight bends the tower a little.
+// She keeps two weights on the high side for each degree of lean past the first. The slack between
+// adding and lifting keeps her from dithering, since each weight bends the tower a little.
 fn weights_command(job: Works) -> Command? {
+  if job.tower.has_weights_on_low_side() { return :lift_weight }
   wanted = ((job.tower.lean.abs() - degree) * 2 / degree).clamp(0, most_weights + 1)
   if job.tower.weights.abs() > wanted { return :lift_weight }
   if job.tower.weights.abs() < wanted - 1 and job.tower.can_add_weight() { return :add_weight }

@@ -51,6 +51,8 @@ pub fn Tower.high_side(self) -> Side {
   if @lean >= 0 { :left } else { :right }
 }
 
+pub fn Tower.has_weights_on_low_side(self) -> Bool { @weights * @lean > 0 }
+
 // Weights only go on the high side, so a stack on the low side has to come off first.
 pub fn Tower.can_add_weight(self) -> Bool {
   0 <= @weights * grid.sign_of(@high_side()) < most_weights
