@@ -1,5 +1,5 @@
-// Stop drill, as a player sees it. A day lasts a second.
-import test_tabs { BrowserTab, becomes_true, css, wait }
+// The buttons and their keys, as a player sees them. A day lasts a second.
+import test_tabs { BrowserTab, becomes_true, css, role, wait }
 import ../looking {
   color_at, color_on_trace, draw_frames, grains_taken, is_clay, is_metal, is_sand, open_game,
   survey_in, tap_at,
@@ -212,4 +212,27 @@ test "the help explains Stop drill, and lists its key" {
   tab.click("Help")
   expect tab.has_text(css(".help ul"), "Stop drill calls off every bite")
   expect tab.has_text(css(".help dl"), "Stop drill")
+}
+
+fn shows_tooltip(tab: BrowserTab) -> Bool { tab.is_visible(role(:tooltip)) }
+
+test "the first press on the deepest soil bites, though a tooltip has just covered it" {
+  set_time_limit(480s)
+  tab = open_game()
+  tab.click("Marsh")
+  (x, y) = looking.pixel_for(-20.5, 38.5)
+  button = tab.bounding_box("Stop drill")
+  tab.point_at("Stop drill", x - button.x, button.height / 2.0)
+  wait(1s)
+  expect shows_tooltip(tab)
+
+  // This goes straight up, to whatever is there.
+  for step in 1..=8 {
+    tab.point_at(css("body"), x, button.y + (y - button.y) * F64(step) / 8.0)
+  }
+
+  tab.pointer_down()
+  tab.pointer_up()
+  wait(5s)
+  expect grains_taken(tab) == 5 and not shows_tooltip(tab)
 }
