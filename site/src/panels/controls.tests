@@ -236,3 +236,41 @@ test "the first press on the deepest soil bites, though a tooltip has just cover
   wait(5s)
   expect grains_taken(tab) == 5 and not shows_tooltip(tab)
 }
+
+test "every tooltip lets the pointer through to the picture, and goes when the mouse leaves" {
+  set_time_limit(480s)
+  tab = open_game()
+  (width, height) = each((800, 424), (568, 320), (320, 568))
+  tab.resize(width, height)
+  names = tab.texts(css(".toolbar span"))
+  expect names.size == tab.count(css("[data-tip]"))
+
+  // One button has the focus, and Lift weight is disabled, so they're pointed at by their places.
+  tab.click("Hurry")
+  toolbar = tab.bounding_box(css(".toolbar"))
+  for name in names {
+    button = tab.bounding_box(name)
+    tab.point_at(css(".toolbar"), button.x - toolbar.x + 8.0, button.y - toolbar.y + 8.0)
+    wait(400ms)
+    tip = tab.bounding_box(role(:tooltip))
+
+    // Pointing fails if anything is in the way.
+    tab.point_at(css("#world"), tip.x + tip.width / 2.0, tip.y + 2.0)
+    wait(200ms)
+    expect not shows_tooltip(tab)
+  }
+}
+
+test "a press goes through a tooltip that the keyboard brought up" {
+  set_time_limit(480s)
+  tab = open_game()
+  tab.focus("Add weight")
+  tab.press("tab")
+  wait(400ms)
+  tip = tab.bounding_box(role(:tooltip))
+  tab.point_at(css("#world"), tip.x + tip.width / 2.0, tip.y + 2.0)
+  tab.pointer_down()
+  tab.pointer_up()
+  wait(4s)
+  expect grains_taken(tab) == 5
+}
