@@ -95,6 +95,9 @@ main {
 .toolbar button:hover:enabled { background: #33261c14; }
 .toolbar button:is([aria-pressed="true"], .urged):enabled { background: var(--primary); color: white; }
 
+/* A tooltip lies over the deepest soil, so the pointer goes straight through it. */
+.tooltip { pointer-events: none; }
+
 .help { font-size: 15px; background: var(--paper); }
 .help h2 { font-family: var(--serif); outline: none; }
 .help li + li { margin-top: 0.4em; }

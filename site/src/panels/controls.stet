@@ -182,7 +182,10 @@ pub view Toolbar() {
       on.click={use(:help)}
     />
   </div>
-  <tooltips.Tooltips placement={floating.Placement { side: :top, align: :center }}/>
+  <tooltips.Tooltips
+    popup_class="tooltip"
+    placement={floating.Placement { side: :top, align: :center }}
+  />
   if @shows_help { <Help/> }
 }
 
