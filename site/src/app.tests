@@ -176,6 +176,28 @@ test "the trace marks a bite with any clay in red, and a bite of sand in yellow"
   expect is_sand(color_on_trace(tab, 5.0, 2.9 / 40.0))
 }
 
+test "on a long trace, a bite of sand doesn't hide the red dot of the bite just before it" {
+  set_time_limit(480s)
+  tab = open_game()
+  tab.set_frame_rate(4)
+  for _ in 0..6 { tab.click("Add weight") }
+  tab.click("Hurry")
+  wait(100s)
+  tab.click("Hurry")
+  expect tab.is_visible("Day 401")
+  lean = tab.texts(css(".figure"))[0].cut_text("°").0.to_float() else panic("no lean is shown")
+  tap_at(tab, -20.5, 24.5)
+  tap_at(tab, -24.5, 10.5)
+  wait(13s)
+  draw_frames(tab)
+  expect tab.is_visible("Day 414") and looking.grains_taken(tab) == 10
+
+  // The clay was bitten about 12.8 days ago. These are its dot's middle, and its four sides.
+  for (across, back) in [(0.0, 0.0), (-0.1, 0.0), (0.1, 0.0), (0.0, -2.0), (0.0, 2.0)] {
+    expect is_clay(color_on_trace(tab, lean + across, (12.8 + back) / 413.3))
+  }
+}
+
 // Looks along a new game's true course, for six days from this one, on paper that has 60 days.
 fn line_at(tab: BrowserTab, plot: Plot, weights: Int, day: Int) -> Text {
   var job = Works(plot, seed: if plot == :meadow { 1 } else { 2 }), inked = 0
