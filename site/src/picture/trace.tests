@@ -1,3 +1,4 @@
+import ../rules/ground { Soil }
 import ./sketch { color_on, visible_places }
 
 // A chart on which each tick takes ten units of paper, so that its marks don't touch.
@@ -16,6 +17,24 @@ test "each bite is a dot at its own lean and time, yellow for sand and red for c
   expect color_on(sketch, vec2(11.2, 20)) is none
   expect color_on(sketch, vec2(-5.6, 10)) == srgb(0xf0b428)
   expect color_on(sketch, vec2(-28, 0)) == srgb(0xb04830)
+}
+
+test "however the dots crowd, a bite of clay is never under yellow, and a lone one is wholly red" (
+  bites: [(Soil?, i8); 8],
+) {
+  readings = bites.map(((bite, lean)) => Reading { lean: Int(lean) * 3_000, bite })
+  chart = Chart { readings, ahead: [], tick_length: each(F32(0.01), F32(0.4)) }
+  var sketch = Sketch()
+  chart.sketch_bites(edit sketch)
+  is_lone = readings.count(reading => reading.bite == :clay) == 1
+  for tick, reading in readings {
+    if reading.bite != :clay { continue }
+    for offset in [vec2(0, 0), vec2(1.3, 0), vec2(-1.3, 0), vec2(0, 1.3), vec2(0, -1.3)] {
+      // The rim of another red dot may cross it.
+      color = color_on(sketch, chart.point(tick) + offset)
+      expect color == clay or (color == ink and not is_lone)
+    }
+  }
 }
 
 test "the line runs through every lean of a short history, with today at the pen" (
