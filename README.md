@@ -29,7 +29,7 @@ It's written in Stet, and needs a browser with WebGPU.
   4. If the lean is 1° or less, that weights can still draw it upright.
   5. Otherwise, to start again. That button is highlighted for as long as this shows, as it is after a fall.
 - **While the advice is to lift the weights, the engineer's only order is to lift one.** She lifts one every half day.
-- **A bite is marked as clay if any grain that it took was clay,** and as sand only if all were sand. One that takes nothing has no dot.
+- **A bite is marked as clay if any grain that it took was clay,** and as sand only if all were sand. One that takes nothing has no dot. Where a red dot and a yellow one overlap, the red is on top, whichever came first.
 - **In every window from 568×320 to a desktop, either way up,** the whole tower is in view, and so is each grain in the drill's range, down to the rock, where it takes a press. The advice, the survey's words and the reading at the aim can be read whole, and every button has its name.
 - **A tooltip goes when the mouse leaves its button, and never takes a press.**
 
@@ -120,7 +120,7 @@ The compiler also checks that the page saves nothing, and that every order goes 
 - Each button's tooltip lets the pointer through to the ground, and goes when the mouse leaves.
 - Only starting again or going to another tower loses a game. Losing the GPU doesn't, and replays nothing.
 - From 568×320 to a desktop, either way up, no panel covers another, any grain in the drill's range, or the tower and its flag at any lean that it can stand. That's tried in 94 windows in Chromium, and on generated windows and panels. At 568×320 and 320×568, the advice, the longest reading, a survey's words and line, and the eight buttons' names all show at once. Where no panel is in the way, the picture is neither moved nor shrunk.
-- The page's figures, its advice and its pictures. Tests look for the tower, each grain, a cavity, the spoil, the rig and its auger, the weights, the pendulum, the trace with its dots for sand and clay and its dashed line, the loupe, the rubble and some of the scenery. The swifts, the weather, the dust and the fireworks are tested only for when and where they're sketched, and nothing has been run on a real GPU.
+- The page's figures, its advice and its pictures. Tests look for the tower, each grain, a cavity, the spoil, the rig and its auger, the weights, the pendulum, the trace with its yellow dots, the red ones over them and its dashed line, the loupe, the rubble and some of the scenery. The swifts, the weather, the dust and the fireworks are tested only for when and where they're sketched, and nothing has been run on a real GPU.
 
 ## Choices that the brief left open
 - A tower that's held by weights or still being drilled isn't counted as calm, and the verdict waits for any bite that's been ordered. The watch is a day longer than the slowest cavity, so it can't end with one open.

@@ -3,7 +3,7 @@
 // drops to leave room for it, and then climbs back along its dashed line.
 import browser
 import graphics { Frame }
-import shading { Camera2d, Vec2, srgb, vec2 }
+import shading { Camera2d, Rgb, Vec2, srgb, vec2 }
 import ../rules/calendar { ticks_per_day }
 import ../rules/footing { Lean, degree }
 import ../rules/tower { falling_lean }
@@ -197,10 +197,22 @@ spec fn is_near(readings: [Reading], other: Int, tick: Int) -> Bool {
   0 <= other < readings.size and (other - tick).abs() * 300 < readings.size
 }
 
+// Clay is what the player has to wait for, so its dots go on top.
 fn Chart.sketch_bites(self, edit sketch: Sketch) {
+  var in_clay = List<Vec2>()
   for tick, reading in @readings {
     soil = reading.bite else continue
-    sketch.disc(@point(tick), 1.75, ink)
-    sketch.disc(@point(tick), 1.35, if soil == :sand { sand } else { clay })
+    if soil == :clay {
+      in_clay.push(@point(tick))
+    } else {
+      sketch_dot(edit sketch, @point(tick), sand)
+    }
   }
+
+  for at in in_clay { sketch_dot(edit sketch, at, clay) }
+}
+
+fn sketch_dot(edit sketch: Sketch, at: Vec2, color: Rgb) {
+  sketch.disc(at, 1.75, ink)
+  sketch.disc(at, 1.35, color)
 }
