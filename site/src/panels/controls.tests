@@ -67,6 +67,29 @@ test "a rig that's stopped on its way round takes a new order at once" {
   expect is_sand(color_at(tab, -77.0, -5.9)) and is_clay(color_at(tab, 20.5, 24.5))
 }
 
+test "a second stop turns the rig back too, and B then bites where it was aimed before" {
+  set_time_limit(480s)
+  tab = open_game()
+  tap_at(tab, 20.5, 24.5)
+  wait(1s)
+  tab.press("x")
+  wait(400ms)
+  tap_at(tab, 20.5, 24.5)
+  wait(400ms)
+  tab.press("x")
+  looking.point_at(tab, 0.0, -100.0)
+  wait(6s)
+  draw_frames(tab)
+  expect looking.is_yellow(color_at(tab, -67.0, -5.0)) and grains_taken(tab) == 0
+  expect tab.texts(css(".aim")) == ["Sand, about 0.31° left."]
+
+  // The rig has no time to drive round, and the sand lands in a bucket on the left.
+  tab.press("b")
+  wait(2s)
+  draw_frames(tab)
+  expect grains_taken(tab) == 5 and is_sand(color_at(tab, -77.0, -5.9))
+}
+
 test "an auger that's stopped as it slides in comes back out with nothing" {
   set_time_limit(480s)
   tab = open_game()
