@@ -79,6 +79,24 @@ test "a rig that's stopped on its way round goes back to its last aim, however o
   expect drill.phase == :parked and drill.aim == near
 }
 
+test "however it's sent and stopped, it comes to rest where its auger last began to go in" {
+  set_time_limit(120s)
+  spots = [near, deep, across, Spot { column: 110, row: 45 }]
+  var drill = Drill(near), reached = near, rng = random.new(each(0..40))
+  pace = each(3, 10, 30)
+  for _ in 0..1000 {
+    if rng.below(pace * 2) == 0 { drill.stop() }
+    if rng.below(pace) == 0 { drill.order(spots[rng.below(4)]) }
+    _ = drill.step()
+    if drill.phase == :sliding_in { reached = drill.aim }
+
+    var stopped = copy drill
+    stopped.stop()
+    for _ in 0..55 { expect stopped.step() is none }
+    expect stopped.phase == :parked and stopped.aim == reached
+  }
+}
+
 test "soil that's in reach is aimed at exactly" {
   ground = Plot.meadow.ground()
   spot = each(near, deep, across)
