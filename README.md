@@ -46,6 +46,7 @@ Stop drill calls off every bite that's been ordered and not yet made, whoever or
 - **Once it's stopped, no grain leaves the ground until it's sent again.** A bite that's called off leaves no dot on the trace, and costs no calm days.
 - **Stopping never moves a grain or changes the record.** Bites already made stay made, their cavities close as usual, and the weights stay where they are.
 - **The rig doesn't jump,** and an auger that's in the ground slides back out.
+- **However often it's sent and stopped on the way, the rig goes back to the aim that it had before it set off.**
 - **It sends the engineer away and ends a hold,** by pointer or by B, even if no bite is on order. A hold begins again only with a fresh press.
 - **The drill takes new orders at once,** and four can wait, as ever. Each is bitten once, at its own place.
 - **After a fall** the button is disabled, and X does nothing.
@@ -116,7 +117,7 @@ The compiler also checks that the page saves nothing, and that every order goes 
 - The drill passes under the slab, even if that has sunk a little since the order was given. After many bites in clay, an order that has waited its turn can graze the slab's corner.
 - A press or a key sends the drill to the right place, and hovering doesn't send it. The engineer stops when the player steps in.
 - A hold, by pointer or by B, makes at most the bite that's already ordered once it's let go. It keeps to its ground while a phone's picture slides, or another finger touches the sky, and goes on through a survey.
-- Stop drill and X send the engineer away and end a hold, even while B goes on repeating or a finger stays on the ground. However the drill is sent and stopped, the rig never jumps, and never moves with its auger in the ground.
+- Stop drill and X send the engineer away and end a hold, even while B goes on repeating or a finger stays on the ground. However the drill is sent and stopped, the rig never jumps, never moves with its auger in the ground, and comes to rest where its auger last began to go in.
 - Each button's tooltip lets the pointer through to the ground, and goes when the mouse leaves.
 - Only starting again or going to another tower loses a game. Losing the GPU doesn't, and replays nothing.
 - From 568×320 to a desktop, either way up, no panel covers another, any grain in the drill's range, or the tower and its flag at any lean that it can stand. That's tried in 94 windows in Chromium, and on generated windows and panels. At 568×320 and 320×568, the advice, the longest reading, a survey's words and line, and the eight buttons' names all show at once. Where no panel is in the way, the picture is neither moved nor shrunk.
@@ -126,7 +127,7 @@ The compiler also checks that the page saves nothing, and that every order goes 
 - A tower that's held by weights or still being drilled isn't counted as calm, and the verdict waits for any bite that's been ordered. The watch is a day longer than the slowest cavity, so it can't end with one open.
 - The buckets hold 480 grains, and the drill stops when they're full.
 - The drill is straight and has to clear the slab, so a press that's out of reach goes to the nearest column that isn't, and then up or down it.
-- A rig that's stopped while it drives or swings goes back to its last aim, at the same pace. It turns round again if a new order is for the far side. An auger that has just bitten finishes turning, for about half a day, before it slides out.
+- A rig that's stopped while it drives or swings goes back at the same pace, and turns round again if a new order is for the far side. Once its auger begins to slide in it has arrived, and a stop leaves it aimed there. An auger that has just bitten finishes turning, for about half a day, before it slides out.
 - A verdict of safe that comes with a stop ends Hurry, as any verdict does. Otherwise a stop leaves Hurry alone.
 - Stop drill acts as soon as a finger touches it, since a browser gives no click while another finger is holding the ground.
 - The ripples that invite a first bite don't come back if a stop leaves the drill aimed somewhere else.

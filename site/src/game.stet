@@ -27,7 +27,7 @@ var is_holding = false
 var is_holding_by_key = false
 
 // Where B would send the drill. The keys start from its last aim.
-pub live wanted = @pointed_at else @works.drill.aim
+pub live wanted = @pointed_at else @works.drill.destination()
 
 pub fn start(plot: Plot) {
   @attempt += 1

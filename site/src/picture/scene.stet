@@ -81,7 +81,7 @@ pub fn Scene.follow(edit self, works: Works, days: F64, tick_part: F64) {
 
 // The loupe follows the player's aim, or else the drill's.
 fn Scene.focus(self, works: Works) -> Spot {
-  wanted = @pointed_at else return works.drill.aim
+  wanted = @pointed_at else return works.drill.destination()
   works.aim_for(wanted) else wanted
 }
 

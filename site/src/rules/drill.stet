@@ -28,10 +28,13 @@ pub table Phase | ticks: Int {
 }
 
 // `elapsed` counts the ticks of this phase, and `orders` is the places still to be bitten.
-// `is_called_off` lasts from a stop until the next tick, when the drill turns back.
+// `is_called_off` lasts from a stop until the next tick, when the drill turns back. The move that
+// it's making runs from `last_aim` to `aim`, and both may be bites that were called off. `home` is
+// the aim that it had before it set off, to which it goes back once it has no errand.
 pub type Drill {
   pub readonly aim: Spot,
   pub readonly last_aim: Spot,
+  home: Spot,
   pub readonly phase: Phase = :parked,
   pub readonly elapsed: Int = 0,
   pub readonly orders: List<Spot> = [],
@@ -40,6 +43,7 @@ pub type Drill {
   claim 0 <= @elapsed < @phase.ticks
   claim not @is_called_off or @phase is :driving | :swinging | :sliding_in
   claim if @phase is :driving | :driving_back { @aim.side() != @last_aim.side() }
+  claim if @phase is :sliding_in | :biting | :sliding_out | :sliding_back { @aim == @home }
 
 // The bites that it has been sent for and hasn't yet made, in order. It may be on its way to the
 // first of them.
@@ -78,7 +82,14 @@ pub spec fn Drill.longest_wait(self) -> Int {
   whole - @elapsed
 }
 
-pub fn Drill.new(aim: Spot) -> Drill { Drill { aim, last_aim: aim } }
+pub fn Drill.new(aim: Spot) -> Drill { Drill { aim, last_aim: aim, home: aim } }
+
+// Where it's aimed, or is heading. That's never a bite that was called off on the way.
+pub fn Drill.destination(self) -> Spot {
+  claim result == @home or @errands().first() == result
+
+  if @is_on_its_way() or @aim == @home { @aim } else { @orders.first() else @home }
+}
 
 // The tip is only at its aim once the drill has slid all the way in.
 pub fn Drill.tip(self) -> Spot? {
@@ -96,6 +107,7 @@ pub fn Drill.order(edit self, spot: Spot) {
 pub fn Drill.stop(edit self) {
   claim @errands().is_empty()
   claim (@aim, @last_aim, @phase, @elapsed) == old (@aim, @last_aim, @phase, @elapsed)
+  claim @destination() == old @home
 
   @orders.clear()
   if @is_on_its_way() { @is_called_off = true }
@@ -112,7 +124,11 @@ pub fn Drill.step(edit self) -> Spot? {
   claim old @errands() == if result is some(tip) { [tip] + @errands() } else { @errands() }
   claim result is not none or @errands().is_empty() or @longest_wait() < old @longest_wait()
 
-  if @is_called_off or @is_driving_away_from_next_order() {
+  // The harm would be to stay parked at a bite that was called off on the way.
+  claim @home == old @home or (@phase == :sliding_in and old @errands().first() == @home)
+  claim if old @phase == :parked and @phase == :parked { @aim == @home }
+
+  if @is_called_off or @is_driving_the_wrong_way() {
     @turn_back()
     return none
   }
@@ -121,18 +137,19 @@ pub fn Drill.step(edit self) -> Spot? {
   if @elapsed < @phase.ticks { return none }
   @elapsed = 0
   @phase = match @phase {
-    :parked => @start_next_order()
+    :parked => @start_next_move()
     :driving | :swinging => :sliding_in
     :sliding_in => :biting
     :biting => @stay_or_leave()
     :sliding_out | :driving_back | :swinging_back | :sliding_back => :parked
   }
 
+  if @phase == :sliding_in { @home = @aim }
   @tip()
 }
 
-fn Drill.is_driving_away_from_next_order(self) -> Bool {
-  @phase == :driving_back and @orders.first() is some(next) and next.side() != @aim.side()
+fn Drill.is_driving_the_wrong_way(self) -> Bool {
+  @phase == :driving_back and (@orders.first() else @home).side() != @aim.side()
 }
 
 // The picture has already shown this tick's share of the move, so there's that to undo as well.
@@ -149,11 +166,16 @@ fn Drill.turn_back(edit self) {
   }
 }
 
-fn Drill.start_next_order(edit self) -> Phase {
+fn Drill.start_next_move(edit self) -> Phase {
   proved require @phase == :parked
 
-  if @orders.is_empty() { return :parked }
+  if @orders.is_empty() and @aim == @home { return :parked }
   @last_aim = @aim
+  if @orders.is_empty() {
+    @aim = @home
+    return if @aim.side() == @last_aim.side() { :swinging_back } else { :driving_back }
+  }
+
   @aim = @orders.remove(0)
   if @aim.side() == @last_aim.side() { :swinging } else { :driving }
 }

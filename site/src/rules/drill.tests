@@ -92,7 +92,10 @@ test "however it's sent and stopped, it comes to rest where its auger last began
 
     var stopped = copy drill
     stopped.stop()
-    for _ in 0..55 { expect stopped.step() is none }
+    for _ in 0..55 {
+      expect stopped.destination() == reached and stopped.step() is none
+    }
+
     expect stopped.phase == :parked and stopped.aim == reached
   }
 }
