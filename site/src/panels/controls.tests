@@ -297,3 +297,19 @@ test "a press goes through a tooltip that the keyboard brought up" {
   wait(4s)
   expect grains_taken(tab) == 5
 }
+
+test "E does nothing after a fall, and L with no weight on doesn't send the engineer away" {
+  set_time_limit(480s)
+  tab = open_game()
+  tab.click("Marsh")
+  tab.click("Hurry")
+  expect becomes_true(15s, () => tab.has_text(css(".advice"), "The tower has fallen."))
+  tab.press("e")
+  expect tab.attribute("Call the engineer", "aria-pressed") == "false"
+
+  tab.click("Meadow")
+  tab.click("Call the engineer")
+  expect tab.is_disabled("Lift weight")
+  tab.press("l")
+  expect tab.attribute("Call the engineer", "aria-pressed") == "true"
+}
