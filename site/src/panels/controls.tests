@@ -313,3 +313,46 @@ test "E does nothing after a fall, and L with no weight on doesn't send the engi
   tab.press("l")
   expect tab.attribute("Call the engineer", "aria-pressed") == "true"
 }
+
+test "whenever a button is disabled, its key changes nothing" {
+  set_time_limit(480s)
+  tab = open_game()
+  tab.click("Marsh")
+  (setup, ending, count) = each(
+    ("e", "", 1),
+    ("w w w w w w s e", "", 1),
+    ("e h", "Declared safe!", 2),
+    ("w h", "The tower has fallen.", 5),
+  )
+  for key in setup.words() { tab.press(key) }
+  if ending != "" {
+    expect becomes_true(30s, () => tab.has_text(css(".advice"), ending))
+  }
+
+  if ending == "Declared safe!" { tab.click("Call the engineer") }
+  disabled = tab.texts(css(".toolbar :disabled"))
+  expect disabled.size == count
+
+  before = tab.screen()
+  for name in disabled {
+    tab.press(commands.first_where(command => command.label == name)?.keys else panic("no key"))
+    expect (name, tab.screen()) == (name, before)
+  }
+}
+
+test "the key of a disabled button doesn't end a hold of B, though it stops B's repeats" {
+  set_time_limit(480s)
+  tab = open_game()
+  tab.press("up")
+  tab.key_down("b")
+  if each(false, true) { tab.press("s") }
+  tab.press("l")
+  wait(3s)
+  tab.key_up("b")
+
+  // A bite that was already ordered is still made.
+  wait(1s)
+  taken = grains_taken(tab)
+  wait(3s)
+  expect taken > 10 and grains_taken(tab) == taken
+}
