@@ -31,6 +31,7 @@ It's written in Stet, and needs a browser with WebGPU.
 - **While the advice is to lift the weights, the engineer's only order is to lift one.** She lifts one every half day.
 - **A bite is marked as clay if any grain that it took was clay,** and as sand only if all were sand. One that takes nothing has no dot. Where a red dot and a yellow one overlap, the red is on top, whichever came first.
 - **In every window from 568×320 to a desktop, either way up,** the whole tower is in view, and so is each grain in the drill's range, down to the rock, where it takes a press. The advice, the survey's words and the reading at the aim can be read whole, and every button has its name.
+- **While a button is disabled, its key changes nothing.**
 - **A tooltip goes when the mouse leaves its button, and never takes a press.**
 
 ### The creep
@@ -118,6 +119,7 @@ The compiler also checks that the page saves nothing, and that every order goes 
 - A press or a key sends the drill to the right place, and hovering doesn't send it. The engineer stops when the player steps in.
 - A hold, by pointer or by B, makes at most the bite that's already ordered once it's let go. It keeps to its ground while a phone's picture slides, or another finger touches the sky, and goes on through a survey.
 - Stop drill and X send the engineer away and end a hold, even while B goes on repeating or a finger stays on the ground. However the drill is sent and stopped, the rig never jumps, never moves with its auger in the ground, and comes to rest where its auger last began to go in.
+- The key of a disabled button changes nothing, and doesn't end a hold.
 - Each button's tooltip lets the pointer through to the ground, and goes when the mouse leaves.
 - Only starting again or going to another tower loses a game. Losing the GPU doesn't, and replays nothing.
 - From 568×320 to a desktop, either way up, no panel covers another, any grain in the drill's range, or the tower and its flag at any lean that it can stand. That's tried in 94 windows in Chromium, and on generated windows and panels. At 568×320 and 320×568, the advice, the longest reading, a survey's words and line, and the eight buttons' names all show at once. Where no panel is in the way, the picture is neither moved nor shrunk.
@@ -134,7 +136,7 @@ The compiler also checks that the page saves nothing, and that every order goes 
 - Where a panel would hide the tower or the drill's range, the picture slides and shrinks to fit below the top two panels or between them. The rig and its buckets may then be behind one. If the logbook grows, the picture makes way, and stays so until the window's size changes. In a window so small that this would halve the picture, it's left as it is.
 - "The survey is out of date." stays until the next survey or a new game, even past a verdict. A lean or a turn of exactly nothing reads "0.00°", with no side.
 - The survey's words are under the trace, which makes room for them. While a survey stands, the pen is faint and lower on the paper, with the dashed line above it.
-- A keyboard stops repeating B when S goes down, so the page then keeps up that hold itself, until B is let go, another key is used, or the window is left.
+- A keyboard stops repeating B when another key goes down. If that's S, or the key of a disabled button, the page keeps up the hold itself, until B is let go, some other key is used, or the window is left.
 - The loupe is left out where it has no room below the logbook and beside the toolbar.
 - The days stop while the help is open. Nothing is saved between visits.
 

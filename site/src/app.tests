@@ -551,9 +551,6 @@ test "on the smallest phone, the marsh is in view, and its fall disables Stop dr
   tab.press("h")
   expect becomes_true(15s, () => tab.has_text(css(".advice"), "The tower has fallen."))
   expect tab.is_disabled("Stop drill")
-
-  // E still calls the engineer, so this would show if X did anything.
-  tab.press("e")
   before = tab.screen()
   tab.press("x")
   expect tab.screen() == before

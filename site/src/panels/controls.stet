@@ -46,10 +46,11 @@ var is_bite_key_down = false
 var is_bite_key_spent = false
 
 // A keyboard repeats only the last key that went down, so any other key ends a hold of B. A survey
-// mustn't, so the game then keeps up the hold itself.
+// mustn't, and nor must the key of a disabled button, so the game then keeps up the hold itself.
 pub fn press_key(event: KeyEvent) {
   pressed = @listener.press(event, commands)
-  if pressed == :survey { game.hold_by_key(@is_bite_key_down) } else { end_key_hold() }
+  keeps_hold = pressed is some(chosen) and (chosen == :survey or is_disabled(chosen))
+  if keeps_hold { game.hold_by_key(@is_bite_key_down) } else { end_key_hold() }
   if pressed == :bite {
     if event.repeat and @is_bite_key_spent { return }
     (@is_bite_key_down, @is_bite_key_spent) = (true, false)
@@ -59,7 +60,7 @@ pub fn press_key(event: KeyEvent) {
 }
 
 pub fn release_key(event: KeyEvent) {
-  if event.key is not "s" | "S" { end_key_hold() }
+  if event.key is "b" | "B" { end_key_hold() }
 }
 
 // A key that's let go in another window is never reported.
@@ -84,7 +85,20 @@ fn can_repeat(control: Control) -> Bool {
   }
 }
 
+// A button and its key both go by this.
+fn is_disabled(control: Control) -> Bool {
+  tower = game.works.tower
+  match control {
+    :add_weight => tower.has_fallen() or not tower.can_add_weight()
+    :lift_weight => tower.has_fallen() or tower.weights == 0
+    :stop_drill | :engineer => tower.has_fallen()
+    :survey => not game.outlook.can_survey()
+    :hurry | :restart | :help | :bite | :aim(_, _) => false
+  }
+}
+
 fn use(control: Control) {
+  if is_disabled(control) { return }
   match control {
     :add_weight => game.command(:add_weight)
     :lift_weight => game.command(:lift_weight)
@@ -100,14 +114,13 @@ fn use(control: Control) {
 }
 
 fn stop_drill() {
-  if game.works.tower.has_fallen() { return }
   (@is_bite_key_down, @is_bite_key_spent) = (false, true)
   game.stop_drill()
 }
 
 // A browser gives no click for a finger while another one is holding the ground.
 fn stop_at_touch(event: PointerEvent) {
-  if event.touch { stop_drill() }
+  if event.touch { use(:stop_drill) }
 }
 
 pub view PlotPicker() {
@@ -121,66 +134,54 @@ pub view PlotPicker() {
 }
 
 pub view Toolbar() {
-  live has_fallen = game.works.tower.has_fallen()
-
   <div class="panel toolbar" role="group" aria-label="Tools">
     <Tool
+      control={:add_weight}
       label="Add weight"
       icon={icons.weight}
       data-tip="Lead on the high side slows the creep"
-      disabled={@has_fallen or not game.works.tower.can_add_weight()}
-      on.click={use(:add_weight)}
     />
     <Tool
+      control={:lift_weight}
       label="Lift weight"
       icon={icons.arrow_up_from_line}
       data-tip="Take one weight off"
-      disabled={@has_fallen or game.works.tower.weights == 0}
-      on.click={use(:lift_weight)}
     />
     <Tool
+      control={:stop_drill}
       label="Stop drill"
       icon={icons.octagon_x}
       data-tip="Call off every bite that hasn't been made"
-      disabled={@has_fallen}
-      on.click={use(:stop_drill)}
       on.pointerdown={stop_at_touch(event)}
     />
     <Tool
+      control={:survey}
       label="Survey"
       icon={icons.telescope}
       data-tip="See what the tower will do if it's left alone"
-      disabled={not game.outlook.can_survey()}
-      on.click={use(:survey)}
     />
     <Tool
+      control={:engineer}
       label="Call the engineer"
       icon={icons.hard_hat}
       data-tip="Watch a patient hand do the job"
       aria-pressed={game.has_engineer}
-      disabled={@has_fallen}
-      on.click={use(:engineer)}
     />
     <Tool
+      control={:hurry}
       label="Hurry"
       icon={icons.fast_forward}
       data-tip="Let the days pass four times as fast"
       aria-pressed={game.is_hurrying}
-      on.click={use(:hurry)}
     />
     <Tool
+      control={:restart}
       label="Start again"
       icon={icons.rotate_ccw}
       data-tip="Put every grain back"
       class.urged={words.urges_restart(game.works)}
-      on.click={use(:restart)}
     />
-    <Tool
-      label="Help"
-      icon={icons.circle_question_mark}
-      data-tip="How to play"
-      on.click={use(:help)}
-    />
+    <Tool control={:help} label="Help" icon={icons.circle_question_mark} data-tip="How to play"/>
   </div>
   <tooltips.Tooltips
     popup_class="tooltip"
@@ -189,8 +190,11 @@ pub view Toolbar() {
   if @shows_help { <Help/> }
 }
 
-view Tool(label: Str, icon: icons.Drawing, ...button) {
-  <button aria-label={label} ...><Icon name={icon}/><span>{label}</span></button>
+view Tool(control: Control, label: Str, icon: icons.Drawing, ...button) {
+  <button aria-label={label} disabled={is_disabled(control)} on.click={use(control)} ...>
+    <Icon name={icon}/>
+    <span>{label}</span>
+  </button>
 }
 
 view Help() {

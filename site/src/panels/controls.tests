@@ -329,7 +329,7 @@ test "whenever a button is disabled, its key changes nothing" {
     expect becomes_true(30s, () => tab.has_text(css(".advice"), ending))
   }
 
-  if ending == "Declared safe!" { tab.click("Call the engineer") }
+  if ending == "Declared safe!" { tab.press("e") }
   disabled = tab.texts(css(".toolbar :disabled"))
   expect disabled.size == count
 

@@ -126,7 +126,10 @@ fn while_upright(job: Works) -> Text {
 
 fn while_leaning(job: Works) -> Text {
   (tower, high_side) = (job.tower, job.tower.high_side().name)
-  if tower.has_weights_on_low_side() { return "The weights are on the low side now. Lift them off!" }
+  if tower.has_weights_on_low_side() {
+    return "The weights are on the low side now. Lift them off!"
+  }
+
   if tower.lean.abs() > 7 * degree and tower.can_add_weight() {
     return "It will fall at 8°. Add weights to buy time!"
   }
