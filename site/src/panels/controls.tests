@@ -356,3 +356,25 @@ test "the key of a disabled button doesn't end a hold of B, though it stops B's 
   wait(3s)
   expect taken > 10 and grains_taken(tab) == taken
 }
+
+test "after a click and a key, a button has no tooltip once the mouse has left it" {
+  set_time_limit(480s)
+  tab = open_game()
+  for name in ["Add weight", "Survey", "Hurry", "Help"] {
+    tab.click(name)
+    if name == "Help" { tab.click("Back to the tower") }
+    if name == "Survey" { tab.press("up") }
+    looking.point_at(tab, 0.0, 20.0)
+    if name != "Survey" { tab.press("up") }
+    wait(400ms)
+    expect (name, shows_tooltip(tab)) == (name, false)
+  }
+
+  // The keyboard and the mouse can still ask for one.
+  tab.press("shift+tab")
+  wait(400ms)
+  expect tab.texts(role(:tooltip)) == ["Put every grain back"]
+  tab.hover("Hurry")
+  wait(400ms)
+  expect tab.texts(role(:tooltip)) == ["Let the days pass four times as fast"]
+}
