@@ -132,6 +132,7 @@ The compiler also checks that the page saves nothing, and that every order goes 
 - A rig that's stopped while it drives or swings goes back at the same pace, and turns round again if a new order is for the far side. Once its auger begins to slide in it has arrived, and a stop leaves it aimed there. An auger that has just bitten finishes turning, for about half a day, before it slides out.
 - A verdict of safe that comes with a stop ends Hurry, as any verdict does. Otherwise a stop leaves Hurry alone.
 - Stop drill acts as soon as a finger touches it, since a browser gives no click while another finger is holding the ground.
+- Once the mouse has left the toolbar, no tooltip shows until it comes back or Tab is pressed.
 - The ripples that invite a first bite don't come back if a stop leaves the drill aimed somewhere else.
 - Where a panel would hide the tower or the drill's range, the picture slides and shrinks to fit below the top two panels or between them. The rig and its buckets may then be behind one. If the logbook grows, the picture makes way, and stays so until the window's size changes. In a window so small that this would halve the picture, it's left as it is.
 - "The survey is out of date." stays until the next survey or a new game, even past a verdict. A lean or a turn of exactly nothing reads "0.00°", with no side.

@@ -97,6 +97,7 @@ main {
 
 /* A tooltip lies over the deepest soil, so the pointer goes straight through it. */
 .tooltip { pointer-events: none; }
+.tooltip.unwanted { visibility: hidden; }
 
 .help { font-size: 15px; background: var(--paper); }
 .help h2 { font-family: var(--serif); outline: none; }

@@ -40,6 +40,10 @@ var listener = shortcuts.Listener()
 // The game waits while this is true.
 pub var shows_help = false
 
+// A button that was clicked has the focus, so any key would bring up its tooltip. Once the mouse
+// has left the toolbar, tooltips wait for it to come back, or for Tab.
+var wants_tooltips = true
+
 var is_bite_key_down = false
 
 // B may go on repeating after a stop, and that counts for nothing until it's pressed afresh.
@@ -48,6 +52,7 @@ var is_bite_key_spent = false
 // A keyboard repeats only the last key that went down, so any other key ends a hold of B. A survey
 // mustn't, and nor must the key of a disabled button, so the game then keeps up the hold itself.
 pub fn press_key(event: KeyEvent) {
+  if event.key == "Tab" { @wants_tooltips = true }
   pressed = @listener.press(event, commands)
   keeps_hold = pressed is some(chosen) and (chosen == :survey or is_disabled(chosen))
   if keeps_hold { game.hold_by_key(@is_bite_key_down) } else { end_key_hold() }
@@ -134,7 +139,13 @@ pub view PlotPicker() {
 }
 
 pub view Toolbar() {
-  <div class="panel toolbar" role="group" aria-label="Tools">
+  <div
+    class="panel toolbar"
+    role="group"
+    aria-label="Tools"
+    on.pointerenter={@wants_tooltips = true}
+    on.pointerleave={@wants_tooltips = false}
+  >
     <Tool
       control={:add_weight}
       label="Add weight"
@@ -184,7 +195,7 @@ pub view Toolbar() {
     <Tool control={:help} label="Help" icon={icons.circle_question_mark} data-tip="How to play"/>
   </div>
   <tooltips.Tooltips
-    popup_class="tooltip"
+    popup_class={if @wants_tooltips { "tooltip" } else { "tooltip unwanted" }}
     placement={floating.Placement { side: :top, align: :center }}
   />
   if @shows_help { <Help/> }
