@@ -30,7 +30,7 @@ It's written in Stet, and needs a browser with WebGPU.
   5. Otherwise, to start again. That button is highlighted for as long as this shows, as it is after a fall.
 - **While the advice is to lift the weights, the engineer's only order is to lift one.** She lifts one every half day.
 - **A bite is marked as clay if any grain that it took was clay,** and as sand only if all were sand. One that takes nothing has no dot. Where a red dot and a yellow one overlap, the red is on top, whichever came first.
-- **In every window from 568×320 to a desktop, either way up,** the whole tower is in view, and so is each grain in the drill's range, down to the rock, where it takes a press. The advice, the survey's words and the reading at the aim can be read whole, and every button has its name.
+- **In every window from 568×320 to a desktop, either way up,** the whole tower is in view, and so is each grain in the drill's range, from the lawn down to the rock, where it takes a press. The advice, the survey's words and the reading at the aim can be read whole, and every button has its name.
 - **While a button is disabled, its key changes nothing.**
 - **A tooltip goes when the mouse leaves its button, and never takes a press.**
 
@@ -66,6 +66,18 @@ One line describes a bite at the place where B would send the drill, as the grou
 - **Under 26 grains from the tower's middle,** it says how far the slab would turn if each of those grains' columns sank by one grain. From 26 to 36 a bite "may do much or little", and further out it "does little".
 - **Within 36 grains, it adds "Low side!"** if the tower leans more than 0.5° toward that side.
 - **If the bite would take nothing,** it says that there are only cavities. There's no line after a fall, with full buckets, or when nothing in that column is in reach.
+
+## Known limits
+The owner has left these as they are. REVIEWS.md has more on each.
+
+- Soil that has heaved above the lawn takes no press.
+- Called to a tower that's already safe, the engineer may take a bite, which withdraws the verdict for a while.
+- While a finger holds the ground, a second finger can press Stop drill, but not Add weight or Survey.
+- With two fingers on the ground, lifting the second ends the hold.
+- A touch on Stop drill stops the drill as it lands and again as it lifts, which undoes a B or an E in between.
+- If the browser never reports that the mouse was let go, the hold goes on wherever it hovers.
+- A bite that the drill refuses still sends the engineer away.
+- B and S do nothing on a Cyrillic layout.
 
 ## What's proved
 These hold for every game on the three plots, whatever the orders. Time moves in ticks, 20 to a day. The record is the history that the pendulum's trace is drawn from.
