@@ -97,7 +97,7 @@ The proofs are about the game's rules. **How presses and keys become orders, and
 - **It's declared safe exactly when** it has no weights on, no bite is on order, and the last 21 days were calm. Calm means within 0.5° of upright, moving no more than 0.01° in a day, with no weights on and no grain taken. The verdict is withdrawn if any of that stops being true.
 - **No cavity is open under a safe tower,** and the drill takes nothing more unless it's sent again.
 - **It falls exactly when it leans by 8°,** to either side. After that, no order or passing day changes the game.
-- **The strain that makes it creep is never spent for nothing.** Each time that enough has built up, the bed sinks by one grain near its loaded edge, and is otherwise unchanged but at the very middle. That holds however high the heaps are, so long as every column under the slab has two grains' depth of soil and room above it. That they always do, and how fast the tower then turns, are only tested.
+- **The strain that makes it creep is never spent for nothing.** Each time that enough has built up, the bed sinks by one grain near its loaded edge, and keeps its height everywhere else but the very middle. That holds however high the heaps are, so long as every column under the slab has two grains' depth of soil and room above it. That they always do, and how fast the tower then turns, are only tested.
 - **Weights go on only at the high side,** up to six, and go on or off only when that's ordered. At a lean of 4° or more, each one on the high side lessens the strain that makes the ground creep, and six don't end it. That this buys days is only tested, as is what weights do below 4°.
 
 **The record**

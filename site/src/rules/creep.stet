@@ -30,8 +30,8 @@ pub spec fn has_given_way(before: Ground, after: Ground, side: Side) -> Bool {
   }
 }
 
-// Each grain along a curved line moves up one place, from under the slab's edge to the lawn beside
-// it, which heaves by one grain. The line skirts any rock that's in its way.
+// Each grain along a curved line moves up one place, from under the slab's edge to an outlet, which
+// heaves by one grain. That's usually the lawn beside it. The line skirts any rock in its way.
 pub fn squeeze_out(edit ground: Ground, side: Side, edit rng: Rng) {
   claim has_only_shifted(old ground, ground)
 
@@ -86,6 +86,7 @@ spec fn has_moved_soil(before: Ground, after: Ground, from: Spot, to: Spot) -> B
   }
 }
 
+// When a column under the slab loses its top cell, it sinks by one grain, and the others don't.
 proof fn top_follows(before: Ground, after: Ground, from: Spot, to: Spot, column: Column) {
   require has_moved_soil(before, after, from, to) and from.row == before.top(from.column)
   claim if has_soft_bed(before) and footing.is_beneath(column) and column != to.column {
