@@ -42,7 +42,7 @@ test "there's no reading after a fall" {
   expect reading(job, place(-20.5, 24.5)) is none
 }
 
-// The ticket's words, worked out by really taking the bite from a copy of the ground.
+// README.md's rule for the reading, worked out by really taking the bite from a copy of the ground.
 fn plain_reading(job: Works, wanted: Spot) -> Text? {
   tip = try job.aim_for(wanted)
   var bitten = copy job.ground

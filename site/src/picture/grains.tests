@@ -1,4 +1,5 @@
 import ../rules/grid { Spot }
+import ../rules/ground { cavity_count }
 import ../rules/works { Works }
 
 test "each grain is drawn once, in its soil's color, where the rules say that it is" {
@@ -24,5 +25,5 @@ test "each grain is drawn once, in its soil's color, where the rules say that it
     expect grains.specks[grains.slots[grain.id]].to == rig.place_in_bucket(earlier)
   }
 
-  expect grains.cavities.size == job.ground.cells.count(cell => cell is :cavity(_)) > 0
+  expect grains.cavities.size == cavity_count(job.ground) > 0
 }

@@ -9,11 +9,9 @@ test "a scene that's made again, as it is after the GPU is lost, replays nothing
   var job = Works(plot), kept = Scene(job)
   job.obey(:add_weight)
   for _ in 0..110 * ticks_per_day {
-    if ending == :safe and engineer.next_command(job) is some(command) { job.obey(command) }
-
     // This has the auger in the ground when the tower falls.
     if ending == :fallen { job.obey(:bite(works.under_edge(:right))) }
-    job.step()
+    if ending == :safe { _ = engineer.work_a_tick(edit job) } else { job.step() }
     kept.follow(job, 0.05, 0.0)
   }
 

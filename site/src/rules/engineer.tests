@@ -1,10 +1,22 @@
 import ./plots { Plot }
 
-fn work_until_verdict(edit job: Works) {
-  while job.verdict() == :leaning and job.day() < 150 {
-    if next_command(job) is some(command) { job.obey(command) }
-    job.step()
+// Passes a tick with the engineer at work, and gives her order, if she had one.
+pub fn work_a_tick(edit job: Works) -> Command? {
+  order = next_command(job)
+  if order is some(command) { job.obey(command) }
+  job.step()
+  order
+}
+
+fn work_until(edit job: Works, is_done: fn(Works) -> Bool) {
+  while not is_done(job) {
+    _ = work_a_tick(edit job)
+    expect job.day() < 150
   }
+}
+
+pub fn work_until_verdict(edit job: Works) {
+  work_until(edit job, now => now.verdict() != :leaning)
 }
 
 test "patience saves every tower, and a tower that's declared safe then stays as it is" {
@@ -38,18 +50,10 @@ test "a weight takes the verdict back at once" {
   expect job.verdict() == :leaning
 }
 
-fn work_until_calm_for(edit job: Works, ticks: Int) {
-  while job.watch.calm_ticks < ticks {
-    if next_command(job) is some(command) { job.obey(command) }
-    job.step()
-    expect job.day() < 150
-  }
-}
-
 test "a tower isn't declared safe while the drill is on its way to bites that will topple it" {
   set_time_limit(120s)
   var job = Works(:marsh)
-  work_until_calm_for(edit job, 415)
+  work_until(edit job, now => now.watch.calm_ticks >= 415)
   rows: [grid.Row; _] = [26, 29, 32, 35]
   for row in rows { job.obey(:bite(Spot { column: 75, row })) }
   while job.verdict() == :leaning and job.day() < 600 { job.step() }
@@ -67,8 +71,7 @@ test "she lifts the weights that have dragged a tower over before she drills, an
   expect -7_560_000 <= job.tower.lean < -7_550_000 and job.tower.weights == -6
 
   while job.verdict() == :leaning and job.day() < 500 {
-    if next_command(job) is some(command) { job.obey(command) }
-    job.step()
+    _ = work_a_tick(edit job)
     if job.tower.weights < 0 and job.tower.lean < 0 {
       expect job.day() < 318 and job.ground.spoil.size == 105
     }

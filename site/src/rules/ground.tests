@@ -1,3 +1,5 @@
+pub fn cavity_count(ground: Ground) -> Int { ground.cells.count(cell => cell is :cavity(_)) }
+
 fn all_sand() -> Ground {
   Ground(List.filled_by(grid.cell_count, id => Cell.grain(Grain { id, soil: :sand })))
 }

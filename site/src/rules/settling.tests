@@ -1,9 +1,8 @@
+import ./ground { cavity_count }
 import ./plots { Plot }
 
 const in_sand = Spot { column: 80, row: 20 }
 const in_clay = Spot { column: 80, row: 34 }
-
-fn cavity_count(ground: Ground) -> Int { ground.cells.count(cell => cell is :cavity(_)) }
 
 fn settle_during(edit ground: Ground, first_day: Int, end_day: Int) {
   var rng = random.new(first_day)

@@ -103,15 +103,13 @@ test "the engineer's game is the very same with surveys, which her orders make l
       surveys += 1
     }
 
-    if engineer.next_command(plain) is some(command) {
+    if engineer.work_a_tick(edit plain) is some(command) {
       if outlook.survey is :standing(_) { lapses += 1 }
       outlook.obey(command)
-      plain.obey(command)
       expect outlook.survey == (if surveys == 0 { Survey.absent } else { Survey.lapsed })
     }
 
     outlook.step()
-    plain.step()
   }
 
   expect outlook.works.verdict() == :safe and outlook.works.watch == plain.watch

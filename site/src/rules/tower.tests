@@ -107,11 +107,7 @@ test "a tower that's left alone after a long game of slow bites still creeps, an
 
 fn saved_marsh() -> Works {
   var job = Works(:marsh, seed: 2)
-  while job.verdict() == :leaning {
-    if engineer.next_command(job) is some(command) { job.obey(command) }
-    job.step()
-  }
-
+  engineer.work_until_verdict(edit job)
   job
 }
 

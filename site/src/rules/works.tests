@@ -1,5 +1,5 @@
 import ./footing { degree }
-import ./ground { Grain }
+import ./ground { Grain, cavity_count }
 
 fn pass_days(edit works: Works, days: Int) {
   for _ in 0..days * ticks_per_day { works.step() }
@@ -43,8 +43,6 @@ test "a fallen tower takes no more orders, and its record ends" {
   expect works.tower.weights == 0 and works.drill.orders.is_empty()
 }
 
-fn open_cavities(works: Works) -> Int { works.ground.cells.count(cell => cell is :cavity(_)) }
-
 test "in a game, a bite's cavities close within 2 days in sand, and take 7 to 20 in clay" {
   (row, soil, soonest, latest) = each((20, Soil.sand, 1, 40), (34, Soil.clay, 140, 400))
   var works = Works(:meadow)
@@ -52,8 +50,8 @@ test "in a game, a bite's cavities close within 2 days in sand, and take 7 to 20
   while works.ground.spoil.is_empty() and works.day() < 3 { works.step() }
   expect works.watch.latest().bite == soil
   for age in 0..=latest {
-    if age < soonest { expect open_cavities(works) == 5 }
-    if age == latest { expect open_cavities(works) == 0 }
+    if age < soonest { expect cavity_count(works.ground) == 5 }
+    if age == latest { expect cavity_count(works.ground) == 0 }
     works.step()
   }
 }
@@ -130,7 +128,7 @@ test "a player who rocks the tower to and fro fills the buckets, and then can't 
   expect all_grains(works.ground) == grains
 
   // The ground goes on settling after the last bite.
-  expect open_cavities(works) == 0
+  expect cavity_count(works.ground) == 0
 }
 
 test "the arrow keys get across a column where the sunken slab leaves nothing in reach" {
