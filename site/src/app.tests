@@ -1,11 +1,12 @@
 import random
 import shading { vec2 }
 import test_tabs { BoundingBox, BrowserTab, becomes_true, css, open_tab, wait }
-import ./looking {
-  color_at, draw_frames, color_on_trace, is_brass, is_clay, is_green, is_ink, is_dark, is_white,
-  point_at, is_grass, is_marble, is_metal, is_red, is_rock, is_sand, is_sky, is_yellow, open_game,
-  tap_at,
+import ./page_tests/looking {
+  color_at, color_on_trace, draw_frames, grains_taken, is_brass, is_clay, is_dark, is_grass,
+  is_green, is_ink, is_marble, is_metal, is_red, is_rock, is_sand, is_sky, is_white, is_yellow,
+  survey_in,
 }
+import ./page_tests/playing { hover_at, open_game, tap_at, wait_for_advice }
 import ./picture/view { Area, Layout, View, grains_in_range, pixel_in, places_to_see }
 import ./rules/plots { Plot }
 import ./rules/works { Works }
@@ -52,13 +53,13 @@ test "a tap sends the rig to that side, and slides the auger in as far as the ta
 test "a bite of clay goes to the first bucket, and leaves a cavity that closes weeks later" {
   set_time_limit(480s)
   tab = open_game()
-  point_at(tab, -20.5, 24.5)
+  hover_at(tab, -20.5, 24.5)
   draw_frames(tab)
   expect is_white(color_at(tab, -18.3, 23.3)) and is_clay(color_at(tab, -20.5, 24.5))
   expect is_metal(color_at(tab, -77.0, -5.9))
 
   tap_at(tab, -20.5, 24.5)
-  point_at(tab, 0.0, -100.0)
+  hover_at(tab, 0.0, -100.0)
   wait(5s)
   draw_frames(tab)
   expect is_dark(color_at(tab, -20.5, 24.5)) and is_clay(color_at(tab, -18.3, 23.3))
@@ -190,7 +191,7 @@ test "on a long trace, a bite of sand doesn't hide the red dot of the bite just 
   tap_at(tab, -24.5, 10.5)
   wait(13s)
   draw_frames(tab)
-  expect tab.is_visible("Day 414") and looking.grains_taken(tab) == 10
+  expect tab.is_visible("Day 414") and grains_taken(tab) == 10
 
   // The clay was bitten about 12.8 days ago. These are its dot's middle, and its four sides.
   for (across, back) in [(0.0, 0.0), (-0.1, 0.0), (0.1, 0.0), (0.0, -2.0), (0.0, 2.0)] {
@@ -234,9 +235,9 @@ test "the engineer stands the tower up, and it's declared safe" {
   tab = open_game()
   tab.click("Call the engineer")
   tab.click("Hurry")
-  expect becomes_true(30s, () => tab.has_text(css(".advice"), "Hands off."))
+  wait_for_advice(tab, "Hands off.", 30s)
   expect tab.is_visible("Calm for 3 of 21 days")
-  expect becomes_true(6s, () => tab.has_text(css(".advice"), "Declared safe!"))
+  wait_for_advice(tab, "Declared safe!", 6s)
   expect tab.texts(css(".advice")) == ["Declared safe! It took 75 grains."]
   expect tab.texts(css(".limit")) == ["within 0.50°", "within 0.01°"]
   expect tab.is_visible("Calm for 21 of 21 days")
@@ -263,7 +264,7 @@ test "left alone, the marsh tower falls in a heap on its low side, and can be pu
   tab = open_game()
   tab.click("Marsh")
   tab.click("Hurry")
-  expect becomes_true(15s, () => tab.has_text(css(".advice"), "The tower has fallen."))
+  wait_for_advice(tab, "The tower has fallen.", 15s)
   expect tab.texts(css(".figure"))[0].starts_with("8.0") and tab.is_disabled("Add weight")
   expect tab.texts(css(".urged")) == ["Start again"]
 
@@ -297,7 +298,7 @@ test "in a long game the rig stays in view beside the highest heap, and the towe
   expect is_clay(color_at(tab, 43.5, -8.5))
   expect [60.0, 67.0].all(x => is_yellow(color_at(tab, x, -5.0)))
 
-  expect becomes_true(30s, () => tab.has_text(css(".advice"), "The tower has fallen."))
+  wait_for_advice(tab, "The tower has fallen.", 30s)
   expect tab.texts(css(".figure"))[0].ends_with("° right")
   expect tab.texts(css(".tally")) == ["7,202 in the ground + 237 in buckets = 7,439"]
 }
@@ -309,7 +310,7 @@ test "once the buckets are full and the tower still leans, Start again is highli
 
   // This wastes its bites on both sides, which keeps the lean at about 3°.
   for k in 0..400 {
-    if looking.grains_taken(tab) == 480 { break }
+    if grains_taken(tab) == 480 { break }
     side = if tab.texts(css(".figure"))[0] > "3" { -1.0 } else { 1.0 }
     tap_at(tab, side * F64(4 + k % 7), F64(10 + k % 23))
     wait(400ms)
@@ -318,7 +319,7 @@ test "once the buckets are full and the tower still leans, Start again is highli
   expect tab.texts(css(".advice")) == ["The buckets are full, so the drill can take no more."]
   expect tab.count(css(".urged")) == 0
 
-  expect becomes_true(6s, () => tab.has_text(css(".advice"), "Start again, with fewer bites."))
+  wait_for_advice(tab, "Start again, with fewer bites.", 6s)
   expect tab.texts(css(".urged")) == ["Start again"]
 
   tab.click("Start again")
@@ -339,7 +340,7 @@ test "each plot has its own landmark and season, and the harbor's lamps are lit 
 
   tab.press("e")
   tab.press("h")
-  expect becomes_true(25s, () => tab.has_text(css(".advice"), "Declared safe!"))
+  wait_for_advice(tab, "Declared safe!", 25s)
   tab.press("h")
   wait(10s)
   draw_frames(tab)
@@ -402,7 +403,7 @@ test "on a small phone held sideways, the marsh's deep sand can be seen and pres
   tab.pointer_up()
   wait(400ms)
   draw_frames(tab)
-  expect looking.grains_taken(tab) == 5 and is_metal(tab.color_at(world, x, y))
+  expect grains_taken(tab) == 5 and is_metal(tab.color_at(world, x, y))
 }
 
 fn are_apart(a: BoundingBox, b: BoundingBox) -> Bool {
@@ -462,7 +463,7 @@ test "from a phone to a desktop, no panel covers another, the tower or the drill
   // The logbook is at its tallest with the introduction, or with the button for the next tower.
   // The survey has the most to say with weights on.
   for key in ["w", "s", "s"] { tab.press(key) }
-  expect looking.survey_in(tab).ends_with(", with the weights on.")
+  expect survey_in(tab).ends_with(", with the weights on.")
   if each(false, true) {
     tab.press("e")
     tab.press("h")
@@ -518,8 +519,7 @@ test "on the smallest phone, the advice, the survey, the reading and the buttons
   (x, y) = pixel_in(before, vec2(30.5, 24.5))
   tab.point_at(css("#world"), x, y)
   expect tab.texts(css(".aim")) == ["Clay, near the edge: it may do much or little. Low side!"]
-  expect looking.survey_in(tab)
-    == "Left alone, it leans 7.40° right on day 61, with the weights on."
+  expect survey_in(tab) == "Left alone, it leans 7.40° right on day 61, with the weights on."
   expect view_in(tab, -1) == before
 
   var parts = [(".advice", ".logbook"), (".aim", ".logbook"), (".survey", ".recorder")].map(
@@ -549,7 +549,7 @@ test "on the smallest phone, the marsh is in view, and its fall disables Stop dr
   expect_room_for_everything(tab, :marsh, width, height)
   expect not tab.is_disabled("Stop drill")
   tab.press("h")
-  expect becomes_true(15s, () => tab.has_text(css(".advice"), "The tower has fallen."))
+  wait_for_advice(tab, "The tower has fallen.", 15s)
   expect tab.is_disabled("Stop drill")
   before = tab.screen()
   tab.press("x")

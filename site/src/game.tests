@@ -1,13 +1,16 @@
 // The drill bites only when the player or the engineer sends it. These read that from the tally.
-import test_tabs { BrowserTab, becomes_true, css, wait }
-import ./looking { grains_taken, open_game, survey_in, tap_at }
+import test_tabs { becomes_true, css, wait }
+import ./page_tests/looking { grains_taken, survey_in }
+import ./page_tests/playing {
+  expect_hold_to_be_over, hold_key, hover_at, open_game, order_four_bites, tap_at, wait_for_advice,
+}
 
 with test_tabs
 
 test "nothing is taken by hovering, by aiming with the keys, or by a press in the sky" {
   set_time_limit(480s)
   tab = open_game()
-  looking.point_at(tab, -24.5, 10.5)
+  hover_at(tab, -24.5, 10.5)
   wait(2s)
   for key in ["left", "right", "up", "down"] { tab.press(key) }
   wait(2s)
@@ -25,20 +28,16 @@ test "a hold goes on biting, and ends wherever the button is let go" {
   tab = open_game()
   for place in ["#world", ".toolbar", ".help"] {
     before = grains_taken(tab)
-    looking.point_at(tab, -24.5, 10.5)
+    hover_at(tab, -24.5, 10.5)
     tab.pointer_down()
     wait(3s)
     if place == ".help" { tab.press("?") }
     tab.point_at(css(place), 4.0, 4.0)
     tab.pointer_up()
     if place == ".help" { tab.click("Back to the tower") }
-
-    // A bite that was already ordered is still made.
-    looking.point_at(tab, -20.5, 24.5)
-    wait(1s)
-    taken = grains_taken(tab)
-    wait(3s)
-    expect taken > before + 5 and grains_taken(tab) == taken
+    hover_at(tab, -20.5, 24.5)
+    expect_hold_to_be_over(tab)
+    expect grains_taken(tab) > before + 5
   }
 }
 
@@ -63,28 +62,13 @@ test "the engineer orders no more once the player steps in, sends her away or st
   expect grains_taken(tab) == 0 and tab.is_disabled("Lift weight")
 }
 
-// A keyboard repeats a held key about 30 times a second.
-fn hold_key(tab: BrowserTab, key: Str, repeats: Int) {
-  tab.key_down(key)
-  for _ in 0..repeats {
-    wait(33ms)
-    tab.key_repeat(key)
-  }
-
-  tab.key_up(key)
-}
-
 test "holding B goes on biting, and ends when it's let go" {
   set_time_limit(480s)
   tab = open_game()
   tab.press("up")
   hold_key(tab, "b", 60)
-
-  // A bite that was already ordered is still made.
-  wait(1s)
-  taken = grains_taken(tab)
-  wait(3s)
-  expect taken > 5 and grains_taken(tab) == taken
+  expect_hold_to_be_over(tab)
+  expect grains_taken(tab) > 5
 }
 
 test "however long the key for a switch is held, it's switched once" {
@@ -170,7 +154,7 @@ test "a weight puts a survey out of date, unless it's refused, and a new game ha
 test "a survey allows for the bites on order, and stands while the drill takes them" {
   set_time_limit(480s)
   tab = open_game()
-  for x in [-23.5, -20.5, -17.5, -14.5] { tap_at(tab, x, 24.5) }
+  order_four_bites(tab)
   tab.click("Survey")
   expect grains_taken(tab) == 0 and survey_in(tab) == "Left alone, it leans 4.32° right on day 61."
   wait(7s)
@@ -186,7 +170,7 @@ test "a survey leaves the engineer at work, and is counted once however long S i
   hold_key(tab, "s", 5)
   expect survey_in(tab) == "Left alone, it's declared safe on day 58."
   expect tab.attribute("Call the engineer", "aria-pressed") == "true"
-  expect becomes_true(24s, () => tab.has_text(css(".advice"), "Declared safe!"))
+  wait_for_advice(tab, "Declared safe!", 24s)
   expect tab.is_visible("Day 58") and tab.is_disabled("Survey")
   tab.press("s")
   expect tab.texts(css(".advice")) == ["Declared safe! It took 75 grains and 1 survey."]
@@ -197,13 +181,13 @@ test "a survey leaves the engineer at work, and is counted once however long S i
   for key in ["s", "s", "e", "h"] { tab.press(key) }
   wait(1s)
   expect survey_in(tab) == "The survey is out of date."
-  expect becomes_true(30s, () => tab.has_text(css(".advice"), "grains and 2 surveys."))
+  wait_for_advice(tab, "grains and 2 surveys.", 30s)
 }
 
 test "a survey doesn't end the pointer's hold, whose next bite puts it out of date" {
   set_time_limit(480s)
   tab = open_game()
-  looking.point_at(tab, -24.5, 10.5)
+  hover_at(tab, -24.5, 10.5)
   tab.pointer_down()
   tab.press("s")
   expect survey_in(tab).starts_with("Left alone")
@@ -229,10 +213,8 @@ test "a hold of B goes on through a survey, though S stops its repeats, and ends
     }
   }
 
-  // A bite that was already ordered is still made, and another survey doesn't revive the hold.
+  // Another survey doesn't revive the hold.
   tab.press("s")
-  wait(1s)
-  taken = grains_taken(tab)
-  wait(3s)
-  expect grains_taken(tab) == taken and survey_in(tab).starts_with("Left alone")
+  expect_hold_to_be_over(tab)
+  expect survey_in(tab).starts_with("Left alone")
 }

@@ -1,6 +1,7 @@
 // A hold belongs to the pointer that began it, and to the ground that it pressed.
 import test_tabs { BrowserTab, css, wait }
-import ./looking { grains_taken, open_game }
+import ./page_tests/looking { grains_taken, pixel_for }
+import ./page_tests/playing { hover_at, open_game }
 
 with test_tabs
 
@@ -42,7 +43,7 @@ test "nothing that's beside the point stops a hold, or moves it from under the s
 test "a mouse's hold ends at the browser's menu, which may swallow the release" {
   set_time_limit(480s)
   tab = open_game()
-  looking.point_at(tab, -24.5, 10.5)
+  hover_at(tab, -24.5, 10.5)
   tab.pointer_down()
   tab.fire_event(css("#world"), "contextmenu")
   wait(3s)
@@ -52,10 +53,10 @@ test "a mouse's hold ends at the browser's menu, which may swallow the release" 
 test "a finger's hold ends when it's lifted or interrupted, and leaves the mouse free to aim" {
   set_time_limit(480s)
   tab = open_game()
-  (x, y) = looking.pixel_for(-24.5, 10.5)
+  (x, y) = pixel_for(-24.5, 10.5)
   tab.finger_down(css("#world"), x, y)
   if each(true, false) { tab.finger_up() } else { tab.cancel_touch() }
-  looking.point_at(tab, -20.5, 24.5)
+  hover_at(tab, -20.5, 24.5)
   wait(3s)
   expect grains_taken(tab) == 5 and tab.has_text(css(".advice"), "Take small bites")
 

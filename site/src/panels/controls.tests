@@ -1,19 +1,15 @@
 // The buttons and their keys, as a player sees them. A day lasts a second.
 import test_tabs { BrowserTab, becomes_true, css, role, wait }
-import ../looking {
-  color_at, color_on_trace, draw_frames, grains_taken, is_clay, is_metal, is_sand, open_game,
-  survey_in, tap_at,
+import ../page_tests/looking {
+  color_at, color_on_trace, draw_frames, grains_taken, is_clay, is_metal, is_sand, is_yellow,
+  pixel_for, survey_in,
+}
+import ../page_tests/playing {
+  expect_hold_to_be_over, hover_at, open_game, order_four_bites, repeat_key, tap_at,
+  wait_for_advice, wait_for_day,
 }
 
 with test_tabs
-
-fn order_four_bites(tab: BrowserTab) {
-  for x in [-23.5, -20.5, -17.5, -14.5] { tap_at(tab, x, 24.5) }
-}
-
-fn wait_for_day(tab: BrowserTab, day: Int) {
-  expect becomes_true(70s, () => tab.is_visible("Day {day}"))
-}
 
 // The colors of the dots in the first six days, on paper that's this many ticks long.
 fn early_dots(tab: BrowserTab, now: Int, paper: Int) -> List<Text> {
@@ -77,10 +73,10 @@ test "a second stop turns the rig back too, and B then bites where it was aimed 
   tap_at(tab, 20.5, 24.5)
   wait(400ms)
   tab.press("x")
-  looking.point_at(tab, 0.0, -100.0)
+  hover_at(tab, 0.0, -100.0)
   wait(6s)
   draw_frames(tab)
-  expect looking.is_yellow(color_at(tab, -67.0, -5.0)) and grains_taken(tab) == 0
+  expect is_yellow(color_at(tab, -67.0, -5.0)) and grains_taken(tab) == 0
   expect tab.texts(css(".aim")) == ["Sand, about 0.31° left."]
 
   // The rig has no time to drive round, and the sand lands in a bucket on the left.
@@ -135,13 +131,13 @@ test "with no bite on order, a stop still sends the engineer away, and leaves a 
 test "a stop ends the pointer's hold, which only a fresh press begins again" {
   set_time_limit(480s)
   tab = open_game()
-  looking.point_at(tab, -24.5, 10.5)
+  hover_at(tab, -24.5, 10.5)
   tab.pointer_down()
   wait_for_day(tab, 3)
   tab.press("x")
   taken = grains_taken(tab)
   wait(3s)
-  looking.point_at(tab, -20.5, 13.5)
+  hover_at(tab, -20.5, 13.5)
   wait(2s)
   expect taken > 5 and grains_taken(tab) == taken
 
@@ -154,7 +150,7 @@ test "a stop ends the pointer's hold, which only a fresh press begins again" {
 test "a second finger can stop the drill while the first is holding it" {
   set_time_limit(480s)
   tab = open_game()
-  (x, y) = looking.pixel_for(-24.5, 10.5)
+  (x, y) = pixel_for(-24.5, 10.5)
   tab.finger_down(css("#world"), x, y)
   wait_for_day(tab, 3)
   tab.finger_down("Stop drill", 20.0, 10.0, finger: 2)
@@ -162,13 +158,6 @@ test "a second finger can stop the drill while the first is holding it" {
   taken = grains_taken(tab)
   wait(3s)
   expect taken > 5 and grains_taken(tab) == taken
-}
-
-fn repeat_b(tab: BrowserTab, seconds: Int) {
-  for _ in 0..seconds * 10 {
-    wait(100ms)
-    tab.key_repeat("b")
-  }
 }
 
 test "a stop ends a hold of B, though the key goes on repeating, and a survey doesn't revive it" {
@@ -180,7 +169,7 @@ test "a stop ends a hold of B, though the key goes on repeating, and a survey do
     tab.press("s")
     wait(2s)
   } else {
-    repeat_b(tab, 2)
+    repeat_key(tab, "b", 20, gap: 100ms)
   }
 
   if each(false, true) { tab.click("Stop drill") } else { tab.press("x") }
@@ -188,14 +177,14 @@ test "a stop ends a hold of B, though the key goes on repeating, and a survey do
   wait(2s)
   tab.press("s")
   wait(2s)
-  repeat_b(tab, 3)
+  repeat_key(tab, "b", 30, gap: 100ms)
   tab.press("s")
   wait(2s)
   expect taken > 5 and grains_taken(tab) == taken
 
   tab.key_up("b")
   tab.key_down("b")
-  repeat_b(tab, 3)
+  repeat_key(tab, "b", 30, gap: 100ms)
   expect grains_taken(tab) > taken + 5
 }
 
@@ -243,7 +232,7 @@ test "the first press on the deepest soil bites, though a tooltip has just cover
   set_time_limit(480s)
   tab = open_game()
   tab.click("Marsh")
-  (x, y) = looking.pixel_for(-20.5, 38.5)
+  (x, y) = pixel_for(-20.5, 38.5)
   button = tab.bounding_box("Stop drill")
   tab.point_at("Stop drill", x - button.x, button.height / 2.0)
   wait(1s)
@@ -303,7 +292,7 @@ test "E does nothing after a fall, and L with no weight on doesn't send the engi
   tab = open_game()
   tab.click("Marsh")
   tab.click("Hurry")
-  expect becomes_true(15s, () => tab.has_text(css(".advice"), "The tower has fallen."))
+  wait_for_advice(tab, "The tower has fallen.", 15s)
   tab.press("e")
   expect tab.attribute("Call the engineer", "aria-pressed") == "false"
 
@@ -325,9 +314,7 @@ test "whenever a button is disabled, its key changes nothing" {
     ("w h", "The tower has fallen.", 5),
   )
   for key in setup.words() { tab.press(key) }
-  if ending != "" {
-    expect becomes_true(30s, () => tab.has_text(css(".advice"), ending))
-  }
+  if ending != "" { wait_for_advice(tab, ending, 30s) }
 
   if ending == "Declared safe!" { tab.press("e") }
   disabled = tab.texts(css(".toolbar :disabled"))
@@ -349,12 +336,8 @@ test "the key of a disabled button doesn't end a hold of B, though it stops B's 
   tab.press("l")
   wait(3s)
   tab.key_up("b")
-
-  // A bite that was already ordered is still made.
-  wait(1s)
-  taken = grains_taken(tab)
-  wait(3s)
-  expect taken > 10 and grains_taken(tab) == taken
+  expect_hold_to_be_over(tab)
+  expect grains_taken(tab) > 10
 }
 
 test "after a click and a key, a button has no tooltip once the mouse has left it" {
@@ -364,7 +347,7 @@ test "after a click and a key, a button has no tooltip once the mouse has left i
     tab.click(name)
     if name == "Help" { tab.click("Back to the tower") }
     if name == "Survey" { tab.press("up") }
-    looking.point_at(tab, 0.0, 20.0)
+    hover_at(tab, 0.0, 20.0)
     if name != "Survey" { tab.press("up") }
     wait(400ms)
     expect (name, shows_tooltip(tab)) == (name, false)

@@ -1,5 +1,6 @@
 import test_tabs { BrowserTab, css, wait }
-import ../looking { open_game, pixel_for, point_at }
+import ../page_tests/looking { pixel_for }
+import ../page_tests/playing { hover_at, open_game }
 
 with test_tabs
 
@@ -16,7 +17,7 @@ test "the reading follows the pointer, and nothing is pressed" {
     (-26.5, 24.5, "Clay, near the edge: it may do much or little."),
     (-36.5, 13.5, "Sand, beside the tower: it does little."),
   ] {
-    point_at(tab, x, y)
+    hover_at(tab, x, y)
     expect reading_in(tab) == line
   }
 }

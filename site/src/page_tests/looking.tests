@@ -1,17 +1,5 @@
-// Helpers for the tests that open the page and look at its pictures.
-import test_tabs { BrowserTab, TestColor, css, open_blank_tab, wait }
-
-// In a window of this size, a grain is two pixels wide. Nothing is drawn until a test looks, since
-// the GPU is slow.
-pub fn open_game() -> BrowserTab {
-  tab = open_blank_tab()
-  tab.add_gpu()
-  tab.resize(800, 424)
-  tab.visit("/")
-  tab.set_frame_rate(5)
-  tab.set_gpu_drawing(false)
-  tab
-}
+// Helpers that read the page's words and look at its pictures.
+import test_tabs { BrowserTab, TestColor, css, wait }
 
 pub fn grains_taken(tab: BrowserTab) -> Int {
   tab.texts(css(".tally"))[0].words().list()[5].to_int() else panic("the tally has changed")
@@ -27,17 +15,6 @@ pub fn draw_frames(tab: BrowserTab) {
 
 // The pixel for a place that's given in grains, from the middle of the lawn.
 pub fn pixel_for(x: F64, y: F64) -> (F64, F64) { (400.0 + x * 2.0, 288.0 + y * 2.0) }
-
-pub fn point_at(tab: BrowserTab, x: F64, y: F64) {
-  (across, down) = pixel_for(x, y)
-  tab.point_at(css("#world"), across, down)
-}
-
-pub fn tap_at(tab: BrowserTab, x: F64, y: F64) {
-  point_at(tab, x, y)
-  tab.pointer_down()
-  tab.pointer_up()
-}
 
 pub fn color_at(tab: BrowserTab, x: F64, y: F64) -> TestColor {
   (across, down) = pixel_for(x, y)
