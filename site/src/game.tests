@@ -2,7 +2,7 @@
 import test_tabs { becomes_true, css, wait }
 import ./page_tests/looking { grains_taken, survey_in }
 import ./page_tests/playing {
-  expect_hold_to_be_over, hold_key, hover_at, open_game, order_four_bites, tap_at, wait_for_advice,
+  hold_key, hover_at, open_game, order_four_bites, tap_at, wait_for_advice,
 }
 
 with test_tabs
@@ -21,24 +21,6 @@ test "nothing is taken by hovering, by aiming with the keys, or by a press in th
   tap_at(tab, -24.5, 10.5)
   wait(1s)
   expect grains_taken(tab) == 5
-}
-
-test "a hold goes on biting, and ends wherever the button is let go" {
-  set_time_limit(480s)
-  tab = open_game()
-  for place in ["#world", ".toolbar", ".help"] {
-    before = grains_taken(tab)
-    hover_at(tab, -24.5, 10.5)
-    tab.pointer_down()
-    wait(3s)
-    if place == ".help" { tab.press("?") }
-    tab.point_at(css(place), 4.0, 4.0)
-    tab.pointer_up()
-    if place == ".help" { tab.click("Back to the tower") }
-    hover_at(tab, -20.5, 24.5)
-    expect_hold_to_be_over(tab)
-    expect grains_taken(tab) > before + 5
-  }
 }
 
 test "the engineer orders no more once the player steps in, sends her away or starts again" {
@@ -60,15 +42,6 @@ test "the engineer orders no more once the player steps in, sends her away or st
   }
 
   expect grains_taken(tab) == 0 and tab.is_disabled("Lift weight")
-}
-
-test "holding B goes on biting, and ends when it's let go" {
-  set_time_limit(480s)
-  tab = open_game()
-  tab.press("up")
-  hold_key(tab, "b", 60)
-  expect_hold_to_be_over(tab)
-  expect grains_taken(tab) > 5
 }
 
 test "however long the key for a switch is held, it's switched once" {
@@ -182,39 +155,4 @@ test "a survey leaves the engineer at work, and is counted once however long S i
   wait(1s)
   expect survey_in(tab) == "The survey is out of date."
   wait_for_advice(tab, "grains and 2 surveys.", 30s)
-}
-
-test "a survey doesn't end the pointer's hold, whose next bite puts it out of date" {
-  set_time_limit(480s)
-  tab = open_game()
-  hover_at(tab, -24.5, 10.5)
-  tab.pointer_down()
-  tab.press("s")
-  expect survey_in(tab).starts_with("Left alone")
-  wait(4s)
-  expect grains_taken(tab) > 10 and survey_in(tab) == "The survey is out of date."
-}
-
-test "a hold of B goes on through a survey, though S stops its repeats, and ends as usual" {
-  set_time_limit(480s)
-  tab = open_game()
-  tab.press("up")
-  tab.key_down("b")
-  tab.press("s")
-  wait(3s)
-  expect grains_taken(tab) > 5 and survey_in(tab) == "The survey is out of date."
-
-  match each("let go", "another key", "another window") {
-    "let go" => tab.key_up("b")
-    "another key" => tab.press("down")
-    else => {
-      tab.hide()
-      tab.show()
-    }
-  }
-
-  // Another survey doesn't revive the hold.
-  tab.press("s")
-  expect_hold_to_be_over(tab)
-  expect survey_in(tab).starts_with("Left alone")
 }

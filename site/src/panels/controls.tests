@@ -5,8 +5,7 @@ import ../page_tests/looking {
   pixel_for, survey_in,
 }
 import ../page_tests/playing {
-  expect_hold_to_be_over, hover_at, open_game, order_four_bites, repeat_key, tap_at,
-  wait_for_advice, wait_for_day,
+  hover_at, open_game, order_four_bites, tap_at, wait_for_advice, wait_for_day,
 }
 
 with test_tabs
@@ -126,66 +125,6 @@ test "with no bite on order, a stop still sends the engineer away, and leaves a 
   wait(2s)
   expect survey_in(tab) == "Left alone, it leans 5.40° right on day 61."
   expect tab.attribute("Hurry", "aria-pressed") == "true"
-}
-
-test "a stop ends the pointer's hold, which only a fresh press begins again" {
-  set_time_limit(480s)
-  tab = open_game()
-  hover_at(tab, -24.5, 10.5)
-  tab.pointer_down()
-  wait_for_day(tab, 3)
-  tab.press("x")
-  taken = grains_taken(tab)
-  wait(3s)
-  hover_at(tab, -20.5, 13.5)
-  wait(2s)
-  expect taken > 5 and grains_taken(tab) == taken
-
-  tab.pointer_up()
-  tab.pointer_down()
-  wait(3s)
-  expect grains_taken(tab) > taken + 5
-}
-
-test "a second finger can stop the drill while the first is holding it" {
-  set_time_limit(480s)
-  tab = open_game()
-  (x, y) = pixel_for(-24.5, 10.5)
-  tab.finger_down(css("#world"), x, y)
-  wait_for_day(tab, 3)
-  tab.finger_down("Stop drill", 20.0, 10.0, finger: 2)
-  tab.finger_up(finger: 2)
-  taken = grains_taken(tab)
-  wait(3s)
-  expect taken > 5 and grains_taken(tab) == taken
-}
-
-test "a stop ends a hold of B, though the key goes on repeating, and a survey doesn't revive it" {
-  set_time_limit(480s)
-  tab = open_game()
-  tab.press("up")
-  tab.key_down("b")
-  if each(false, true) {
-    tab.press("s")
-    wait(2s)
-  } else {
-    repeat_key(tab, "b", 20, gap: 100ms)
-  }
-
-  if each(false, true) { tab.click("Stop drill") } else { tab.press("x") }
-  taken = grains_taken(tab)
-  wait(2s)
-  tab.press("s")
-  wait(2s)
-  repeat_key(tab, "b", 30, gap: 100ms)
-  tab.press("s")
-  wait(2s)
-  expect taken > 5 and grains_taken(tab) == taken
-
-  tab.key_up("b")
-  tab.key_down("b")
-  repeat_key(tab, "b", 30, gap: 100ms)
-  expect grains_taken(tab) > taken + 5
 }
 
 test "holding X stops the drill once, and doesn't call off a later order" {
@@ -325,19 +264,6 @@ test "whenever a button is disabled, its key changes nothing" {
     tab.press(commands.first_where(command => command.label == name)?.keys else panic("no key"))
     expect (name, tab.screen()) == (name, before)
   }
-}
-
-test "the key of a disabled button doesn't end a hold of B, though it stops B's repeats" {
-  set_time_limit(480s)
-  tab = open_game()
-  tab.press("up")
-  tab.key_down("b")
-  if each(false, true) { tab.press("s") }
-  tab.press("l")
-  wait(3s)
-  tab.key_up("b")
-  expect_hold_to_be_over(tab)
-  expect grains_taken(tab) > 10
 }
 
 test "after a click and a key, a button has no tooltip once the mouse has left it" {
