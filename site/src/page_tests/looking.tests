@@ -1,5 +1,7 @@
 // Helpers that read the page's words and look at its pictures.
 import test_tabs { BrowserTab, TestColor, css, wait }
+import ../rules/plots { Plot }
+import ../rules/works { Works }
 
 pub fn grains_taken(tab: BrowserTab) -> Int {
   tab.texts(css(".tally"))[0].words().list()[5].to_int() else panic("the tally has changed")
@@ -31,6 +33,19 @@ pub fn color_on_trace(tab: BrowserTab, lean: F64, age: F64) -> TestColor {
     (50.0 + lean * 5.6) * unit,
     24.0 * unit + age * (box.height - 28.0 * unit),
   )
+}
+
+// Looks along a new game's true course, for six days from this one, on paper that has 60 days.
+pub fn line_at(tab: BrowserTab, plot: Plot, weights: Int, day: Int) -> Text {
+  var job = Works(plot, seed: if plot == :meadow { 1 } else { 2 }), inked = 0
+  for _ in 0..weights { job.obey(:add_weight) }
+  for k in 0..8 {
+    while job.now() < day * 20 + k * 17 { job.step() }
+    age = 1.0 - F64(job.now()) / 1200.0
+    if is_ink(color_on_trace(tab, F64(job.tower.lean) / 1e6, age)) { inked += 1 }
+  }
+
+  if inked == 0 { "none" } else if inked == 8 { "solid" } else { "dashed" }
 }
 
 pub fn is_sky(c: TestColor) -> Bool { c.b > 180 and c.b > c.r + 30 }
