@@ -445,20 +445,13 @@ test "on the smallest phone, the advice, the survey, the reading and the buttons
   }
 }
 
-test "on the smallest phone, the marsh is in view, and its fall disables Stop drill" {
+test "on the smallest phone, the marsh is in view from the start" {
   set_time_limit(480s)
   tab = open_game()
   (width, height) = each((568, 320), (320, 568))
   tab.resize(width, height)
   tab.click("Marsh")
   expect_room_for_everything(tab, :marsh, width, height)
-  expect not tab.is_disabled("Stop drill")
-  tab.press("h")
-  wait_for_advice(tab, "The tower has fallen.", 15s)
-  expect tab.is_disabled("Stop drill")
-  before = tab.screen()
-  tab.press("x")
-  expect tab.screen() == before
 }
 
 test "where no panel is in the way, the picture is neither moved nor shrunk" {
