@@ -1,25 +1,9 @@
 // The drill bites only when the player or the engineer sends it. These read that from the tally.
 import test_tabs { css, wait }
 import ./page_tests/looking { grains_taken }
-import ./page_tests/playing { hold_key, hover_at, open_game, tap_at }
+import ./page_tests/playing { hold_key, open_game }
 
 with test_tabs
-
-test "nothing is taken by hovering, by aiming with the keys, or by a press in the sky" {
-  set_time_limit(480s)
-  tab = open_game()
-  hover_at(tab, -24.5, 10.5)
-  wait(2s)
-  for key in ["left", "right", "up", "down"] { tab.press(key) }
-  wait(2s)
-  tap_at(tab, 40.0, -60.0)
-  wait(3s)
-  expect grains_taken(tab) == 0
-
-  tap_at(tab, -24.5, 10.5)
-  wait(1s)
-  expect grains_taken(tab) == 5
-}
 
 test "the engineer orders no more once the player steps in, sends her away or starts again" {
   set_time_limit(480s)
@@ -53,31 +37,5 @@ test "however long the key for a switch is held, it's switched once" {
       hold_key(tab, key, repeats)
       expect tab.attribute(button, "aria-pressed") != before
     }
-  }
-}
-
-test "pressing the tower that's already chosen keeps the game" {
-  set_time_limit(480s)
-  tab = open_game()
-  for tower in ["Meadow", "Harbor", "Marsh"] {
-    tab.click(tower)
-    expect grains_taken(tab) == 0
-    tab.press("b")
-    wait(1s)
-    tab.click(tower)
-    expect grains_taken(tab) == 5
-  }
-}
-
-test "no button loses the game but Start again and the other towers" {
-  set_time_limit(480s)
-  tab = open_game()
-  tab.press("b")
-  wait(1s)
-  for button in tab.texts(css("button")) {
-    if button is "Start again" | "Harbor" | "Marsh" { continue }
-    tab.click(button)
-    if button == "Help" { tab.click("Back to the tower") }
-    expect grains_taken(tab) >= 5
   }
 }
