@@ -1,13 +1,13 @@
 // Windows of every size: the panels fit, and the picture keeps clear of them.
 import random
 import shading { vec2 }
-import test_tabs { BoundingBox, BrowserTab, becomes_true, css, wait }
+import test_tabs { BoundingBox, BrowserTab, css, wait }
 import ../picture/view { Area, Layout, View, grains_in_range, pixel_in, places_to_see }
 import ../rules/plots { Plot }
 import ./looking {
   draw_frames, grains_taken, is_clay, is_dark, is_metal, is_red, is_sand, line_at, survey_in,
 }
-import ./playing { open_game }
+import ./playing { have_engineer_save_meadow, open_game }
 
 with test_tabs
 
@@ -127,11 +127,7 @@ test "from a phone to a desktop, no panel covers another, the tower or the drill
   // The survey has the most to say with weights on.
   for key in ["w", "s", "s"] { tab.press(key) }
   expect survey_in(tab).ends_with(", with the weights on.")
-  if each(false, true) {
-    tab.press("e")
-    tab.press("h")
-    expect becomes_true(30s, () => tab.is_visible("On to the harbor"))
-  }
+  if each(false, true) { have_engineer_save_meadow(tab) }
 
   var rng = random.new(1)
   var sizes: List<(Int, Int)> = [
@@ -234,9 +230,7 @@ test "the picture makes way for a logbook that grows, and stays put when it shri
   tab = open_game()
   tab.resize(568, 680)
   first = view_in(tab, -1)
-  tab.press("e")
-  tab.press("h")
-  expect becomes_true(30s, () => tab.is_visible("On to the harbor"))
+  have_engineer_save_meadow(tab)
 
   // The panels are measured at the next frame.
   wait(1s)

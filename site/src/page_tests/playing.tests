@@ -56,6 +56,12 @@ pub fn wait_for_advice(tab: BrowserTab, words: Str, within: Duration) {
   expect becomes_true(within, () => tab.has_text(css(".advice"), words))
 }
 
+pub fn have_engineer_save_meadow(tab: BrowserTab) {
+  tab.press("e")
+  tab.press("h")
+  expect becomes_true(30s, () => tab.is_visible("On to the harbor"))
+}
+
 // A bite that was already ordered is still made.
 pub fn expect_hold_to_be_over(tab: BrowserTab) {
   wait(1s)

@@ -27,7 +27,7 @@ test "the marsh falls on the day that the survey gave, and then can't be surveye
   wait(11s)
   expect tab.texts(css(".advice")) == ["The tower has fallen. It stood for 37 days."]
   tab.press("s")
-  expect tab.is_disabled("Survey") and survey_in(tab) == "" and tab.texts(css(".aim")) == [""]
+  expect tab.is_disabled("Survey") and survey_in(tab) == ""
 }
 
 test "a weight puts a survey out of date, unless it's refused, and a new game has none" {

@@ -20,7 +20,7 @@ type Control =
   | bite
   | aim(Int, Int)
 
-const commands: List<Command<Control>> = [
+pub const commands: List<Command<Control>> = [
   Command { id: :aim(-2, 0), label: "Aim left", keys: "left" },
   Command { id: :aim(2, 0), label: "Aim right", keys: "right" },
   Command { id: :aim(0, -2), label: "Aim higher", keys: "up" },

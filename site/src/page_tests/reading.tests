@@ -1,6 +1,7 @@
+// The reading at the aim.
 import test_tabs { BrowserTab, css, wait }
-import ../page_tests/looking { pixel_for }
-import ../page_tests/playing { hover_at, open_game }
+import ./looking { pixel_for }
+import ./playing { hover_at, open_game, wait_for_advice }
 
 with test_tabs
 
@@ -35,4 +36,14 @@ test "with no pointer on the ground, the reading is for the drill's last aim, or
 
   for _ in 0..2 { tab.press("right") }
   expect reading_in(tab) == "Clay, about 0.22° left."
+}
+
+test "there's no reading after a fall" {
+  set_time_limit(480s)
+  tab = open_game()
+  tab.click("Marsh")
+  expect reading_in(tab) != ""
+  tab.click("Hurry")
+  wait_for_advice(tab, "The tower has fallen.", 15s)
+  expect tab.texts(css(".aim")) == [""]
 }
