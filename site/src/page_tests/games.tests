@@ -3,7 +3,7 @@ import test_tabs { css, wait }
 import ./looking {
   color_at, draw_frames, grains_taken, is_clay, is_grass, is_green, is_sky, is_yellow,
 }
-import ./playing { have_engineer_save_meadow, open_game, tap_at, wait_for_advice }
+import ./playing { have_engineer_save_meadow, open_game, tap_at, wait_for_advice, wait_for_day }
 
 with test_tabs
 
@@ -43,6 +43,19 @@ test "no button loses the game but Start again and the other towers" {
   }
 }
 
+test "fifteen patient taps in the sand save the first tower" {
+  set_time_limit(480s)
+  tab = open_game()
+  for _ in 0..15 {
+    tap_at(tab, -24.5, 10.5)
+    wait(3s)
+  }
+
+  wait_for_day(tab, 90)
+  expect tab.texts(css(".figure"))[0] == "0.32° right"
+  expect tab.texts(css(".advice")) == ["Declared safe! It took 75 grains."]
+}
+
 test "the engineer stands the tower up, and it's declared safe" {
   set_time_limit(480s)
   tab = open_game()
@@ -73,6 +86,28 @@ test "a weight takes back the verdict of safe and the way to the next tower, unt
   tab.click("Lift weight")
   tab.click("On to the harbor")
   expect tab.has_text(css(".advice"), "This one leans left")
+}
+
+test "each verdict of safe leads on to the next tower, until the third" {
+  set_time_limit(480s)
+  tab = open_game()
+  for (grains, onward) in [(75, "On to the harbor"), (95, "On to the marsh"), (108, "")] {
+    tab.press("e")
+    wait(90s)
+    expect tab.texts(css(".advice")) == ["Declared safe! It took {grains} grains."]
+    expect tab.texts(css("button")).filter(name => name.starts_with("On to")).join("") == onward
+    if onward != "" { tab.click(onward) }
+  }
+}
+
+test "a tower falls at a lean of exactly 8°" {
+  set_time_limit(480s)
+  tab = open_game()
+  tab.click("Marsh")
+  tab.click("Add weight")
+  wait_for_advice(tab, "The tower has fallen.", 45s)
+  expect tab.texts(css(".figure"))[0] == "8.00° right"
+  expect tab.texts(css(".advice")) == ["The tower has fallen. It stood for 41 days."]
 }
 
 test "left alone, the marsh tower falls in a heap on its low side, and can be put back" {

@@ -32,6 +32,43 @@ test "holding B goes on biting, and ends when it's let go" {
   expect grains_taken(tab) > 5
 }
 
+test "while the mouse and B both hold, the drill bites until both are let go" {
+  set_time_limit(480s)
+  tab = open_game()
+  hover_at(tab, -24.5, 10.5)
+  tab.pointer_down()
+  tab.key_down("b")
+  tab.press("s")
+  wait(2s)
+  expect grains_taken(tab) == 8
+
+  is_mouse_first = each(true, false)
+  if is_mouse_first { tab.pointer_up() } else { tab.key_up("b") }
+  wait(3s)
+  expect grains_taken(tab) == 23
+
+  if is_mouse_first { tab.key_up("b") } else { tab.pointer_up() }
+  wait(6s)
+  expect grains_taken(tab) == 23
+}
+
+test "a hold that's dragged to the sky waits there, and goes on when it's dragged back" {
+  set_time_limit(480s)
+  tab = open_game()
+  hover_at(tab, -24.5, 10.5)
+  tab.pointer_down()
+  wait(2s)
+  hover_at(tab, 0.0, -100.0)
+  for day in [4, 7] {
+    wait_for_day(tab, day)
+    expect grains_taken(tab) == 8
+  }
+
+  hover_at(tab, -24.5, 10.5)
+  wait_for_day(tab, 10)
+  expect grains_taken(tab) == 21
+}
+
 test "a mouse's hold ends at the browser's menu, which may swallow the release" {
   set_time_limit(480s)
   tab = open_game()
@@ -182,7 +219,7 @@ test "a stop ends a hold of B, though the key goes on repeating, and a survey do
     tab.press("s")
     wait(2s)
   } else {
-    repeat_key(tab, "b", 20, gap: 100ms)
+    repeat_key(tab, "b", 20, 100ms)
   }
 
   if each(false, true) { tab.click("Stop drill") } else { tab.press("x") }
@@ -190,13 +227,13 @@ test "a stop ends a hold of B, though the key goes on repeating, and a survey do
   wait(2s)
   tab.press("s")
   wait(2s)
-  repeat_key(tab, "b", 30, gap: 100ms)
+  repeat_key(tab, "b", 30, 100ms)
   tab.press("s")
   wait(2s)
   expect taken > 5 and grains_taken(tab) == taken
 
   tab.key_up("b")
   tab.key_down("b")
-  repeat_key(tab, "b", 30, gap: 100ms)
+  repeat_key(tab, "b", 30, 100ms)
   expect grains_taken(tab) > taken + 5
 }

@@ -34,17 +34,17 @@ pub fn order_four_bites(tab: BrowserTab) {
   for x in [-23.5, -20.5, -17.5, -14.5] { tap_at(tab, x, 24.5) }
 }
 
-// A keyboard repeats a held key about 30 times a second. A long hold is quicker to test with fewer.
-pub fn repeat_key(tab: BrowserTab, key: Str, times: Int, gap: Duration = 33ms) {
+pub fn repeat_key(tab: BrowserTab, key: Str, times: Int, gap: Duration) {
   for _ in 0..times {
     wait(gap)
     tab.key_repeat(key)
   }
 }
 
-pub fn hold_key(tab: BrowserTab, key: Str, repeats: Int) {
+// A keyboard repeats a held key about 30 times a second.
+pub fn hold_key(tab: BrowserTab, key: Str, repeats: Int, gap: Duration = 33ms) {
   tab.key_down(key)
-  repeat_key(tab, key, repeats)
+  repeat_key(tab, key, repeats, gap)
   tab.key_up(key)
 }
 

@@ -97,6 +97,24 @@ test "an auger that's stopped as it slides in comes back out with nothing" {
   expect grains_taken(tab) == 0 and not is_metal(color_at(tab, -48.0, 1.4))
 }
 
+test "a stop leaves the rig at its new aim once the auger is sliding in, and not before" {
+  set_time_limit(480s)
+  tab = open_game()
+  (delay, reading) =
+    each((2400ms, "Clay, about 0.27° right. Low side!"), (2s, "Sand, about 0.31° left."))
+  tap_at(tab, 20.5, 24.5)
+  wait(delay)
+  tab.press("x")
+  hover_at(tab, 0.0, -100.0)
+  wait(6s)
+  expect grains_taken(tab) == 0 and tab.texts(css(".aim")) == [reading]
+
+  // That's too soon for the rig to drive round, so it was where the reading said.
+  tab.press("b")
+  wait(1s)
+  expect grains_taken(tab) == 5
+}
+
 test "a stop calls off the engineer's bite and sends her away, but leaves her weights on" {
   set_time_limit(480s)
   tab = open_game()
