@@ -3,6 +3,7 @@ import browser
 import gpu
 import graphics
 import ./game
+import ./hold
 import ./layout
 import ./panels/controls { PlotPicker, Toolbar }
 import ./panels/readings { Readings }
@@ -78,7 +79,7 @@ view Page() {
       on.pointerup={pointer.release(event)}
       on.pointercancel={pointer.release(event)}
       on.pointerleave={pointer.leave(event)}
-      on.contextmenu={pointer.yield_to_menu()}
+      on.contextmenu={hold.end(:menu_opened)}
     ></canvas>
     <section class="panel logbook">
       <h1>"Ease the Tower Back"</h1>

@@ -1,4 +1,5 @@
 // The state of the game, and everything that changes it.
+import ./hold
 import ./rules/calendar { ticks_per_day }
 import ./rules/engineer
 import ./rules/grid { Spot }
@@ -19,12 +20,8 @@ pub live days_per_second = if @is_hurrying { 4.0 } else { 1.0 }
 // The part of a tick that has passed since the last whole one.
 pub var tick_part = 0.0
 
-// The cell that the player is pointing at. While they hold it, the drill goes on biting there.
+// The cell that the player is pointing at.
 pub var pointed_at: Spot? = none
-var is_holding = false
-
-// B's hold is usually just the key's repeats. This keeps it going when they've been cut off.
-var is_holding_by_key = false
 
 // Where B would send the drill. The keys start from its last aim.
 pub live wanted = @pointed_at else @works.drill.destination()
@@ -51,7 +48,7 @@ pub fn command(order: Command) {
 
 // Calling off the last bite can bring the verdict of safe, with no tick between.
 pub fn stop_drill() {
-  (@is_holding, @is_holding_by_key) = (false, false)
+  hold.end(:stop)
   before = @works.verdict()
   command(:stop_drill)
   greet_verdict(before)
@@ -69,8 +66,7 @@ pub fn pass(days: F64) {
 }
 
 fn tick() {
-  is_held = @is_holding_by_key or (@is_holding and @pointed_at is not none)
-  if is_held and @works.drill.is_ready() { bite() }
+  if hold.wants_bite(@pointed_at is not none) and @works.drill.is_ready() { bite() }
   heed_engineer()
   before = @works.verdict()
   @outlook.step()
@@ -93,12 +89,3 @@ pub fn point_at(spot: Spot?) { @pointed_at = spot }
 pub fn nudge_aim(across: Int, down: Int) { @pointed_at = @works.nudged(@wanted, across, down) }
 
 pub fn bite() { command(:bite(@wanted)) }
-
-pub fn press() {
-  @is_holding = true
-  if @pointed_at is not none { bite() }
-}
-
-pub fn release() { @is_holding = false }
-
-pub fn hold_by_key(is_held: Bool) { @is_holding_by_key = is_held }

@@ -5,6 +5,7 @@ import widgets/floating
 import widgets/shortcuts { Command }
 import widgets/tooltips
 import ../game
+import ../hold
 import ../rules/plots { Plot }
 import ./words
 
@@ -44,47 +45,38 @@ pub var shows_help = false
 // has left the toolbar, tooltips wait for it to come back, or for Tab.
 var wants_tooltips = true
 
-var is_bite_key_down = false
-
-// B may go on repeating after a stop, and that counts for nothing until it's pressed afresh.
-var is_bite_key_spent = false
-
-// A keyboard repeats only the last key that went down, so any other key ends a hold of B. A survey
-// mustn't, and nor must the key of a disabled button, so the game then keeps up the hold itself.
 pub fn press_key(event: KeyEvent) {
   if event.key == "Tab" { @wants_tooltips = true }
   pressed = @listener.press(event, commands)
-  keeps_hold = pressed is some(chosen) and (chosen == :survey or is_disabled(chosen))
-  if keeps_hold { game.hold_by_key(@is_bite_key_down) } else { end_key_hold() }
-  if pressed == :bite {
-    if event.repeat and @is_bite_key_spent { return }
-    (@is_bite_key_down, @is_bite_key_spent) = (true, false)
-  }
-
+  update_hold(pressed, event.repeat)
   if pressed is some(control) and (not event.repeat or can_repeat(control)) { use(control) }
 }
 
 pub fn release_key(event: KeyEvent) {
-  if event.key is "b" | "B" { end_key_hold() }
+  if event.key is "b" | "B" { hold.end(:bite_key_let_go) }
 }
 
-// A key that's let go in another window is never reported.
-task end_key_hold_on_leaving {
+task end_hold_on_leaving {
   loop {
     await Window.wait_for(["blur"])
-    end_key_hold()
+    hold.end(:window_left)
   }
 }
 
-fn end_key_hold() {
-  @is_bite_key_down = false
-  game.hold_by_key(false)
+// A keyboard repeats only the last key that went down, so any other key ends a hold of B. A survey
+// mustn't, and nor must the key of a disabled button.
+fn update_hold(pressed: Control?, is_repeat: Bool) {
+  match pressed {
+    some(:bite) => hold.begin_by_key(is_repeat)
+    some(control) if control == :survey or is_disabled(control) => hold.keep_up_key()
+    else => hold.end(:other_key)
+  }
 }
 
 // A held key repeats far faster than the drill bites, so its orders would pile up and outlast it.
 fn can_repeat(control: Control) -> Bool {
   match control {
-    :bite => game.works.drill.is_ready()
+    :bite => hold.counts_repeats() and game.works.drill.is_ready()
     :aim(_, _) | :add_weight | :lift_weight => true
     :stop_drill | :survey | :engineer | :hurry | :restart | :help => false
   }
@@ -107,7 +99,7 @@ fn use(control: Control) {
   match control {
     :add_weight => game.command(:add_weight)
     :lift_weight => game.command(:lift_weight)
-    :stop_drill => stop_drill()
+    :stop_drill => game.stop_drill()
     :survey => game.look_ahead()
     :engineer => game.toggle_engineer()
     :hurry => game.toggle_hurry()
@@ -116,11 +108,6 @@ fn use(control: Control) {
     :bite => game.bite()
     :aim(across, down) => game.nudge_aim(across, down)
   }
-}
-
-fn stop_drill() {
-  (@is_bite_key_down, @is_bite_key_spent) = (false, true)
-  game.stop_drill()
 }
 
 // A browser gives no click for a finger while another one is holding the ground.
