@@ -28,7 +28,7 @@ main {
 
 .no-gpu { inset: 50% auto auto 50%; translate: -50% -50%; margin: 0; padding: 1.5em; font-size: 1.2em; }
 
-/* The readings */
+/* The logbook */
 .logbook { top: 1.1em; left: 1.1em; width: 21.5em; padding: 1em 1.1em; display: grid; gap: 0.7em; }
 .logbook h1 { margin: 0; font: 600 1.55em/1.1 var(--serif); }
 .logbook p, .logbook dl, .logbook dd { margin: 0; }

@@ -5,8 +5,11 @@ import graphics
 import ./game
 import ./hold
 import ./layout
-import ./panels/controls { PlotPicker, Toolbar }
-import ./panels/readings { Readings }
+import ./panels/controls
+import ./panels/help { Help }
+import ./panels/keys
+import ./panels/logbook { Logbook }
+import ./panels/toolbar { Toolbar }
 import ./panels/words
 import ./picture/scene { Scene }
 import ./pointer
@@ -67,8 +70,13 @@ fn fitted(element: HTMLCanvasElement?) -> HTMLCanvasElement? {
   canvas
 }
 
+fn press_key(event: KeyEvent) {
+  toolbar.allow_tooltips_on_tab(event)
+  keys.press(event)
+}
+
 view Page() {
-  <main class="light" on.keydown={controls.press_key(event)} on.keyup={controls.release_key(event)}>
+  <main class="light" on.keydown={press_key(event)} on.keyup={keys.release(event)}>
     <canvas
       id="world"
       role="img"
@@ -81,11 +89,7 @@ view Page() {
       on.pointerleave={pointer.leave(event)}
       on.contextmenu={hold.end(:menu_opened)}
     ></canvas>
-    <section class="panel logbook">
-      <h1>"Ease the Tower Back"</h1>
-      <PlotPicker/>
-      <Readings/>
-    </section>
+    <Logbook/>
     <Recorder/>
     <canvas
       id="loupe"
@@ -94,6 +98,7 @@ view Page() {
       on.mount={@loupe = element}
     ></canvas>
     <Toolbar/>
+    if controls.shows_help { <Help/> }
     if @has_gpu == false {
       <p role="alert" class="panel no-gpu">"This page needs a browser with WebGPU."</p>
     }

@@ -1,6 +1,6 @@
 // The buttons' keys: when they're held, when they're disabled, and where they're listed.
 import test_tabs { css }
-import ../panels/controls { commands }
+import ../panels/keys { commands }
 import ./playing { hold_key, open_game, wait_for_advice }
 
 with test_tabs
