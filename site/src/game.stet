@@ -23,8 +23,8 @@ pub var tick_part = 0.0
 // The cell that the player is pointing at.
 pub var pointed_at: Spot? = none
 
-// Where B would send the drill. The keys start from its last aim.
-pub live wanted = @pointed_at else @works.drill.destination()
+// Where B would send the drill, and where the arrow keys start from.
+pub live wanted = @pointed_at else @works.drill.aim()
 
 pub fn start(plot: Plot) {
   @attempt += 1

@@ -23,7 +23,7 @@ test "the reading follows the pointer, and nothing is pressed" {
   }
 }
 
-test "with no pointer on the ground, the reading is for the drill's last aim, or the keys'" {
+test "with no pointer on the ground, the reading is for the drill's aim, or the keys'" {
   set_time_limit(480s)
   tab = open_game()
   expect reading_in(tab) == "Sand, about 0.31° left."

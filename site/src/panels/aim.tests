@@ -78,7 +78,7 @@ test "the reading is true of a real bite, as a tower is rocked until the buckets
   while job.ground.has_room_for_spoil() {
     if job.drill.is_ready() {
       // Those beside the last bite have cavities among their grains.
-      last = job.drill.aim
+      last = job.drill.move.to
       for column in 60..148 {
         wanted = grid.spot_at(column, last.row + rng.below(3) - 1) else continue
         expect reading(job, wanted) == plain_reading(job, wanted)

@@ -1,7 +1,7 @@
 // What's marked on the ground: the open cavities, and where the drill is to bite.
 import shading { Vec2, fract, sin, srgb, vec2, white }
 import ../rules/grid { Spot }
-import ../rules/works { Works, under_edge }
+import ../rules/works { Works, first_aim }
 import ./sketch { Sketch }
 import ./view
 
@@ -45,8 +45,9 @@ fn sketch_crosshair(edit sketch: Sketch, at: Vec2) {
 // Until the first bite, ripples spread from a good place for it. The drill begins there, but a stop
 // can leave it aimed at a bite that the player thought better of.
 fn invite(edit sketch: Sketch, works: Works, time: F32) {
-  if works.drill.aim != under_edge(if works.plot.lean > 0 { :left } else { :right }) { return }
-  aim = works.aim_for(works.drill.aim) else return
+  good_place = first_aim(works.plot)
+  if works.drill.move.to != good_place { return }
+  aim = works.aim_for(good_place) else return
   age = fract(time * 0.7)
   sketch.opacity = (1 - age) * 0.45
   sketch.disc(view.center_of(aim), 2.6 + age * 7, outline)

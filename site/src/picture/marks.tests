@@ -10,7 +10,7 @@ fn is_marked(job: Works, spot: Spot) -> Bool {
 
 test "a new game invites a bite at the drill's aim" {
   job = Works(each(Plot.meadow, Plot.harbor, Plot.marsh))
-  expect job.aim_for(job.drill.aim) is some(aim) and is_marked(job, aim)
+  expect job.aim_for(job.drill.aim()) is some(aim) and is_marked(job, aim)
 }
 
 test "a first bite that's called off loses its ring, and isn't then offered as a good place" {

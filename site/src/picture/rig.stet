@@ -38,9 +38,9 @@ pub fn Rig.of(machine: Drill, tick_part: F64) -> Rig {
     else => 0
   }
 
-  (from, to) = (reach_to(machine.last_aim), reach_to(machine.aim))
+  (from, to) = (reach_to(machine.move.from), reach_to(machine.move.to))
   Rig {
-    side: mix(side_of(machine.last_aim), side_of(machine.aim), swung),
+    side: mix(side_of(machine.move.from), side_of(machine.move.to), swung),
     slant: mix(from.y.atan2(from.x), to.y.atan2(to.x), swung),
     length: mix(parked_length, to.length(), slid),
     is_turning: slid > 0,

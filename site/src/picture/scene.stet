@@ -51,7 +51,7 @@ pub fn Scene.new(works: Works) -> Scene {
     rig: Rig.of(works.drill, 0.0),
     weights: F32(works.tower.weights),
     pendulum: Pendulum(Stance.of(works.tower).angle),
-    loupe_at: center_of(works.drill.aim),
+    loupe_at: center_of(works.drill.move.to),
   }
 
   // A scene is made again if the GPU is lost, and mustn't replay what has already happened.
@@ -81,7 +81,7 @@ pub fn Scene.follow(edit self, works: Works, days: F64, tick_part: F64) {
 
 // The loupe follows the player's aim, or else the drill's.
 fn Scene.focus(self, works: Works) -> Spot {
-  wanted = @pointed_at else return works.drill.destination()
+  wanted = @pointed_at else return works.drill.aim()
   works.aim_for(wanted) else wanted
 }
 

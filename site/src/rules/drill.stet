@@ -12,6 +12,10 @@ pub const reach = 42
 
 const most_orders = 4
 
+// It's ready for the next order in this many ticks at the end of a bite. So a hold's next order
+// comes in time to keep the auger in the ground.
+const ready_ticks = 2
+
 // For each bite it swings to its new aim, first driving round the tower if it has to. It can't
 // swing while it's in the ground, so it slides out again afterward. If the bite is called off, it
 // makes the move that it had begun in reverse, at the same pace.
@@ -27,14 +31,25 @@ pub table Phase | ticks: Int {
   sliding_back  | 7
 }
 
+// A drive or a swing from one aim to another. Either end may be a bite that was called off, which
+// the drill never reached.
+pub data Move { from: Spot, to: Spot }
+
+fn Move.reversed(self) -> Move { Move { from: @to, to: @from } }
+
+fn Move.changes_side(self) -> Bool { @from.side() != @to.side() }
+
+// `move` is the one that it's making, or else the last that it made, and is for drawing it. For
+// where it will bite or come to rest, use `aim()`.
+//
+// `last_reached` is where its auger last began to go in, or else its first aim. It goes back there
+// once it has no errand.
+//
 // `elapsed` counts the ticks of this phase, and `orders` is the places still to be bitten.
-// `is_called_off` lasts from a stop until the next tick, when the drill turns back. The move that
-// it's making runs from `last_aim` to `aim`, and both may be bites that were called off. `home` is
-// the aim that it had before it set off, to which it goes back once it has no errand.
+// `is_called_off` lasts from a stop until the next tick, when the drill turns back.
 pub type Drill {
-  pub readonly aim: Spot,
-  pub readonly last_aim: Spot,
-  home: Spot,
+  pub readonly move: Move,
+  last_reached: Spot,
   pub readonly phase: Phase = :parked,
   pub readonly elapsed: Int = 0,
   pub readonly orders: List<Spot> = [],
@@ -42,14 +57,16 @@ pub type Drill {
 }
   claim 0 <= @elapsed < @phase.ticks
   claim not @is_called_off or @phase is :driving | :swinging | :sliding_in
-  claim if @phase is :driving | :driving_back { @aim.side() != @last_aim.side() }
-  claim if @phase is :sliding_in | :biting | :sliding_out | :sliding_back { @aim == @home }
+  claim if @phase is :driving | :driving_back { @move.to.side() != @move.from.side() }
+  claim if @phase is :sliding_in | :biting | :sliding_out | :sliding_back {
+    @move.to == @last_reached
+  }
 
 // The bites that it has been sent for and hasn't yet made, in order. It may be on its way to the
 // first of them.
 pub spec fn Drill.errands(self) -> [Spot] {
   if @phase is :driving | :swinging | :sliding_in and not @is_called_off {
-    [@aim] + @orders
+    [@move.to] + @orders
   } else {
     @orders
   }
@@ -61,39 +78,46 @@ fn Drill.is_on_its_way(self) -> Bool {
   @phase is :driving | :swinging | :sliding_in and not @is_called_off
 }
 
-// If it has an errand, it bites within this many ticks.
+// If it has an errand, it bites within this many ticks. Each figure is a phase's own ticks, plus
+// the figure for the slowest phase that can follow it. They're written out, so that a slip in the
+// table of phases can't change them too.
 pub spec fn Drill.longest_wait(self) -> Int {
   claim 0 < result <= 68
 
+  // Turning back takes a tick, and may leave all of sliding back (59) or driving back (55) to do.
   if @is_called_off { return 60 }
-  stays_on_its_side = @orders.first() is some(next) and next.side() == @aim.side()
+  stays_on_its_side = @orders.first() is some(next) and next.side() == @move.to.side()
   if @phase == :driving_back and not stays_on_its_side { return 56 }
   whole = match @phase {
-    :biting => 68
-    :sliding_back => 59
-    :sliding_out => 57
-    :driving_back | :swinging_back => 55
-    :parked => if stays_on_its_side { 11 } else { 52 }
-    :driving => 51
-    :swinging => 10
     :sliding_in => 7
+    :swinging => 10  // 3, and then it slides in.
+    :driving => 51  // 44, and then it slides in.
+    :parked => if stays_on_its_side { 11 } else { 52 }  // 1, and then it swings or drives.
+    :driving_back => 55  // 44, and then it parks on the side of its next bite.
+    :swinging_back => 55  // 3, and then it parks, perhaps on the wrong side.
+    :sliding_out => 57  // 5, and then the same.
+    :sliding_back => 59  // 7, and then the same.
+    :biting => 68  // 11, and then it slides out.
   }
 
   whole - @elapsed
 }
 
-pub fn Drill.new(aim: Spot) -> Drill { Drill { aim, last_aim: aim, home: aim } }
+pub fn Drill.new(first_aim: Spot) -> Drill {
+  Drill { move: Move { from: first_aim, to: first_aim }, last_reached: first_aim }
+}
 
 // Where it's aimed, or is heading. That's never a bite that was called off on the way.
-pub fn Drill.destination(self) -> Spot {
-  claim result == @home or @errands().first() == result
+pub fn Drill.aim(self) -> Spot {
+  claim result == @last_reached or @errands().first() == result
 
-  if @is_on_its_way() or @aim == @home { @aim } else { @orders.first() else @home }
+  if @is_on_its_way() or @move.to == @last_reached { return @move.to }
+  @orders.first() else @last_reached
 }
 
 // The tip is only at its aim once the drill has slid all the way in.
 pub fn Drill.tip(self) -> Spot? {
-  if @phase == :biting { @aim } else { none }
+  if @phase == :biting { @move.to } else { none }
 }
 
 // An order is dropped if there are too many waiting.
@@ -106,8 +130,8 @@ pub fn Drill.order(edit self, spot: Spot) {
 // Calls off every bite that hasn't been made. The rig stays just where it is until the next tick.
 pub fn Drill.stop(edit self) {
   claim @errands().is_empty()
-  claim (@aim, @last_aim, @phase, @elapsed) == old (@aim, @last_aim, @phase, @elapsed)
-  claim @destination() == old @home
+  claim (@move, @phase, @elapsed) == old (@move, @phase, @elapsed)
+  claim @aim() == old @last_reached
 
   @orders.clear()
   if @is_on_its_way() { @is_called_off = true }
@@ -115,7 +139,8 @@ pub fn Drill.stop(edit self) {
 
 // Whether it could start on a new order without keeping it waiting.
 pub fn Drill.is_ready(self) -> Bool {
-  @orders.is_empty() and (@phase == :parked or (@phase == :biting and @elapsed > 8))
+  is_ending_bite = @phase == :biting and @elapsed >= @phase.ticks - ready_ticks
+  @orders.is_empty() and (@phase == :parked or is_ending_bite)
 }
 
 // Moves on by a tick. If the drill bites at this tick, that gives the place.
@@ -125,8 +150,9 @@ pub fn Drill.step(edit self) -> Spot? {
   claim result is not none or @errands().is_empty() or @longest_wait() < old @longest_wait()
 
   // The harm would be to stay parked at a bite that was called off on the way.
-  claim @home == old @home or (@phase == :sliding_in and old @errands().first() == @home)
-  claim if old @phase == :parked and @phase == :parked { @aim == @home }
+  claim @last_reached == old @last_reached
+    or (@phase == :sliding_in and old @errands().first() == @last_reached)
+  claim if old @phase == :parked and @phase == :parked { @move.to == @last_reached }
 
   if @is_called_off or @is_driving_the_wrong_way() {
     @turn_back()
@@ -144,19 +170,19 @@ pub fn Drill.step(edit self) -> Spot? {
     :sliding_out | :driving_back | :swinging_back | :sliding_back => :parked
   }
 
-  if @phase == :sliding_in { @home = @aim }
+  if @phase == :sliding_in { @last_reached = @move.to }
   @tip()
 }
 
 fn Drill.is_driving_the_wrong_way(self) -> Bool {
-  @phase == :driving_back and (@orders.first() else @home).side() != @aim.side()
+  @phase == :driving_back and (@orders.first() else @last_reached).side() != @move.to.side()
 }
 
 // The picture has already shown this tick's share of the move, so there's that to undo as well.
 fn Drill.turn_back(edit self) {
   proved require @is_called_off or @phase == :driving_back
 
-  if @phase != :sliding_in { (@aim, @last_aim) = (@last_aim, @aim) }
+  if @phase != :sliding_in { @move = @move.reversed() }
   @is_called_off = false
   @elapsed = @phase.ticks - (@elapsed + 1)
   @phase = match @phase {
@@ -169,19 +195,18 @@ fn Drill.turn_back(edit self) {
 fn Drill.start_next_move(edit self) -> Phase {
   proved require @phase == :parked
 
-  if @orders.is_empty() and @aim == @home { return :parked }
-  @last_aim = @aim
-  if @orders.is_empty() {
-    @aim = @home
-    return if @aim.side() == @last_aim.side() { :swinging_back } else { :driving_back }
+  if not @orders.is_empty() {
+    @move = Move { from: @move.to, to: @orders.remove(0) }
+    return if @move.changes_side() { :driving } else { :swinging }
   }
 
-  @aim = @orders.remove(0)
-  if @aim.side() == @last_aim.side() { :swinging } else { :driving }
+  if @move.to == @last_reached { return :parked }
+  @move = Move { from: @move.to, to: @last_reached }
+  if @move.changes_side() { :driving_back } else { :swinging_back }
 }
 
 fn Drill.stay_or_leave(edit self) -> Phase {
-  if @orders.first() != @aim { return :sliding_out }
+  if @orders.first() != @move.to { return :sliding_out }
   _ = @orders.remove(0)
   :biting
 }

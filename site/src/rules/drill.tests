@@ -25,6 +25,16 @@ test "the drill stays in for a second bite at one place" {
   expect bites_for([deep, deep]) == [(10, deep), (21, deep)]
 }
 
+test "it's ready for another order only in the last two of a bite's eleven ticks" {
+  var drill = Drill(near)
+  drill.order(deep)
+  while drill.step() is none { expect not drill.is_ready() }
+  for tick in 0..11 {
+    expect drill.tip() == deep and drill.is_ready() == (tick >= 9)
+    _ = drill.step()
+  }
+}
+
 test "the rig takes time to drive round the tower" { expect bites_for([across]) == [(51, across)] }
 
 test "only four orders can wait" { expect bites_for([deep; 9]).size == 4 }
@@ -67,7 +77,7 @@ test "a bite can be called off until the tick that makes it" {
   expect unstopped.step() == deep and drill.step() is none
 }
 
-test "a rig that's stopped on its way round goes back to its last aim, however often it's stopped" {
+test "however often it's stopped on its way round, a rig goes back to where it set off from" {
   var drill = Drill(near)
   drill.order(across)
   for _ in 0..20 { _ = drill.step() }
@@ -76,7 +86,7 @@ test "a rig that's stopped on its way round goes back to its last aim, however o
     expect drill.step() is none
   }
 
-  expect drill.phase == :parked and drill.aim == near
+  expect drill.phase == :parked and drill.move.to == near
 }
 
 test "however it's sent and stopped, it comes to rest where its auger last began to go in" {
@@ -88,15 +98,13 @@ test "however it's sent and stopped, it comes to rest where its auger last began
     if rng.below(pace * 2) == 0 { drill.stop() }
     if rng.below(pace) == 0 { drill.order(spots[rng.below(4)]) }
     _ = drill.step()
-    if drill.phase == :sliding_in { reached = drill.aim }
+    if drill.phase == :sliding_in { reached = drill.move.to }
 
     var stopped = copy drill
     stopped.stop()
-    for _ in 0..55 {
-      expect stopped.destination() == reached and stopped.step() is none
-    }
+    for _ in 0..55 { expect stopped.aim() == reached and stopped.step() is none }
 
-    expect stopped.phase == :parked and stopped.aim == reached
+    expect stopped.phase == :parked and stopped.move.to == reached
   }
 }
 

@@ -40,7 +40,7 @@ test "she brings back a tower that has been tipped the other way" {
   }
 
   work_until_verdict(edit job)
-  expect job.verdict() == :safe and job.drill.aim.side() == :right
+  expect job.verdict() == :safe and job.drill.move.to.side() == :right
 }
 
 test "a weight takes the verdict back at once" {

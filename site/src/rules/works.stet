@@ -64,7 +64,7 @@ pub fn Works.new(plot: Plot, seed: Int = 1) -> Works {
   tower = Tower(ground, plot.softness)
   Works {
     plot,
-    drill: Drill(under_edge(tower.high_side())),
+    drill: Drill(first_aim(plot)),
     watch: Watch(Reading { lean: tower.lean }),
     ground,
     tower,
@@ -72,7 +72,12 @@ pub fn Works.new(plot: Plot, seed: Int = 1) -> Works {
   }
 }
 
-// A good place for a first bite.
+// The drill begins at a good place for a first bite, under the high side.
+pub fn first_aim(plot: Plot) -> Spot {
+  under_edge(if plot.lean > 0 { :left } else { :right })
+}
+
+// A place a little way in from the slab's edge, and not far below it.
 pub fn under_edge(side: Side) -> Spot {
   Spot { column: if side == :left { grid.middle - 24 } else { grid.middle + 23 }, row: 23 }
 }

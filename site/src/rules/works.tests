@@ -20,6 +20,11 @@ fn drill_until_upright(edit works: Works, depth_of: fn(Int) -> Int) {
   }
 }
 
+test "the drill's first aim is under the high side, whichever way the tower leans" {
+  works = Works(each(Plot.meadow, Plot.harbor, Plot.marsh))
+  expect works.drill.aim() == under_edge(works.tower.high_side())
+}
+
 test "impatience in clay tips the tower the other way" {
   var works = Works(:meadow)
   drill_until_upright(edit works, bites => 30 + bites / 5 % 3 * 3)
