@@ -1,6 +1,7 @@
 // The tower, which follows its bed, and the lead weights that can be stacked against its lean.
 import random { Rng }
 import ./creep
+import ./creep_proofs { has_given_way, has_soft_bed }
 import ./footing { Footing, Lean, degree }
 import ./grid { Side }
 import ./ground { Ground, has_only_shifted }
@@ -110,8 +111,8 @@ pub fn Tower.step(edit self, edit ground: Ground, edit rng: Rng) {
 
   // Strain is never used up for nothing: the bed sinks on the side that bears the load.
   spec loaded = if old @lean + old @weights * 450_000 > 0 { Side.right } else { Side.left }
-  claim if built >= grain_strain and creep.has_soft_bed(old ground) {
-    creep.has_given_way(old ground, ground, loaded)
+  claim if built >= grain_strain and has_soft_bed(old ground) {
+    has_given_way(old ground, ground, loaded)
   }
 
   load = load_of(@lean, @weights)
