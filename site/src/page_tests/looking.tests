@@ -37,12 +37,12 @@ pub fn color_on_trace(tab: BrowserTab, lean: F64, age: F64) -> TestColor {
 
 // Looks along a new game's true course, for six days from this one, on paper that has 60 days.
 pub fn line_at(tab: BrowserTab, plot: Plot, weights: Int, day: Int) -> Text {
-  var job = Works(plot, seed: if plot == :meadow { 1 } else { 2 }), inked = 0
-  for _ in 0..weights { job.obey(:add_weight) }
+  var works = Works(plot, seed: if plot == :meadow { 1 } else { 2 }), inked = 0
+  for _ in 0..weights { works.obey(:add_weight) }
   for k in 0..8 {
-    while job.now() < day * 20 + k * 17 { job.step() }
-    age = 1.0 - F64(job.now()) / 1200.0
-    if is_ink(color_on_trace(tab, F64(job.tower.lean) / 1e6, age)) { inked += 1 }
+    while works.now() < day * 20 + k * 17 { works.step() }
+    age = 1.0 - F64(works.now()) / 1200.0
+    if is_ink(color_on_trace(tab, F64(works.tower.lean) / 1e6, age)) { inked += 1 }
   }
 
   if inked == 0 { "none" } else if inked == 8 { "solid" } else { "dashed" }

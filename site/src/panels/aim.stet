@@ -12,34 +12,34 @@ const edge_begins = 26
 const edge_ends = 36
 
 // Describes the bite that the drill would take if it were sent to `wanted`, as the ground lies now.
-pub fn reading(job: Works, wanted: Spot) -> Text? {
-  claim (result is none) == (job.aim_for(wanted) is none)
+pub fn reading(works: Works, wanted: Spot) -> Text? {
+  claim (result is none) == (works.aim_for(wanted) is none)
 
   // The harm would be to call a bite sand that has clay in it, or not to warn of the low side.
-  claim if result is some(line) and job.aim_for(wanted) is some(aim) {
-    line.starts_with("Clay") == (any spot in job.ground.would_take(aim) {
-      job.ground.at(spot) is :grain(grain) and grain.soil == :clay
+  claim if result is some(line) and works.aim_for(wanted) is some(aim) {
+    line.starts_with("Clay") == (any spot in works.ground.would_take(aim) {
+      works.ground.at(spot) is :grain(grain) and grain.soil == :clay
     })
   }
 
   claim if result is some(line)
-      and job.aim_for(wanted) is some(aim)
-      and not job.ground.would_take(aim).is_empty()
-      and ((68 <= aim.column < 104 and job.tower.lean < -500_000)
-        or (104 <= aim.column < 140 and job.tower.lean > 500_000)) {
+      and works.aim_for(wanted) is some(aim)
+      and not works.ground.would_take(aim).is_empty()
+      and ((68 <= aim.column < 104 and works.tower.lean < -500_000)
+        or (104 <= aim.column < 140 and works.tower.lean > 500_000)) {
     line.ends_with(" Low side!")
   }
 
-  tip = try job.aim_for(wanted)
-  taken = job.ground.would_take(tip)
+  tip = try works.aim_for(wanted)
+  taken = works.ground.would_take(tip)
   if taken.is_empty() { return "Only cavities here. Move the aim, or wait." }
 
-  has_clay = taken.any(spot => is_clay(job.ground.at(spot)))
+  has_clay = taken.any(spot => is_clay(works.ground.at(spot)))
   soil = if has_clay { "Clay" } else { "Sand" }
   distance = max(grid.middle - 1 - tip.column, tip.column - grid.middle)
   if distance >= edge_ends { return "{soil}, beside the tower: it does little." }
 
-  warning = if job.tower.lean * grid.sign_of(tip.side()) > lean_limit { " Low side!" } else { "" }
+  warning = if works.tower.lean * grid.sign_of(tip.side()) > lean_limit { " Low side!" } else { "" }
   if distance >= edge_begins {
     return "{soil}, near the edge: it may do much or little.{warning}"
   }

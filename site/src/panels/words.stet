@@ -27,17 +27,17 @@ pub fn lean_of(angle: Int) -> Text {
 }
 
 // The grains are counted afresh, so the sum would show any that had gone missing.
-pub fn tally(soil: Ground) -> Text {
-  (buried, spoil) = (soil.cells.count(Cell.is_grain), soil.spoil.size)
+pub fn tally(ground: Ground) -> Text {
+  (buried, spoil) = (ground.cells.count(Cell.is_grain), ground.spoil.size)
   "{buried.with_commas()} in the ground + {spoil} in buckets = {(buried + spoil).with_commas()}"
 }
 
-pub fn days_watched(job: Works) -> Int {
+pub fn days_watched(works: Works) -> Int {
   // Only whole days count, so the bar is full just when the watch is over.
-  claim 0 <= result <= 21 and result * 20 <= job.watch.calm_ticks
-  claim result == 21 or job.watch.calm_ticks < result * 20 + 20
+  claim 0 <= result <= 21 and result * 20 <= works.watch.calm_ticks
+  claim result == 21 or works.watch.calm_ticks < result * 20 + 20
 
-  min(job.watch.calm_ticks / ticks_per_day, watch.watch_days)
+  min(works.watch.calm_ticks / ticks_per_day, watch.watch_days)
 }
 
 pub fn findings(latest: Survey) -> Text {
@@ -57,9 +57,9 @@ fn fate(ending: Ending) -> Text {
   }
 }
 
-pub fn advice(job: Works, surveys: Int = 0) -> Text {
-  spec lean = job.tower.lean
-  spec weights = job.tower.weights
+pub fn advice(works: Works, surveys: Int = 0) -> Text {
+  spec lean = works.tower.lean
+  spec weights = works.tower.weights
   spec is_leaning = 500_000 < lean.abs() < 8_000_000
   spec is_dragged_over = (lean > 0 and weights > 0) or (lean < 0 and weights < 0)
 
@@ -74,11 +74,11 @@ pub fn advice(job: Works, surveys: Int = 0) -> Text {
 
   // If neither warning is due, a player with full buckets is told what's left to do.
   claim if is_leaning
-      and job.ground.spoil.size == 480
+      and works.ground.spoil.size == 480
       and not is_dragged_over
       and (lean.abs() <= 7_000_000 or weights.abs() == 6) {
     result
-      == if any cell in job.ground.cells { cell is :cavity(_) } {
+      == if any cell in works.ground.cells { cell is :cavity(_) } {
         "The buckets are full, so the drill can take no more."
       } else if lean.abs() <= 1_000_000 {
         "The buckets are full. Weights can still draw it slowly upright."
@@ -87,24 +87,24 @@ pub fn advice(job: Works, surveys: Int = 0) -> Text {
       }
   }
 
-  match job.verdict() {
-    :fallen => "The tower has fallen. It stood for {job.day().with_noun("day", "days")}."
-    :safe => "Declared safe! It took {cost(job.ground.spoil.size, surveys)}."
-    :leaning => if job.tower.lean.abs() <= lean_limit {
-      while_upright(job)
+  match works.verdict() {
+    :fallen => "The tower has fallen. It stood for {works.day().with_noun("day", "days")}."
+    :safe => "Declared safe! It took {cost(works.ground.spoil.size, surveys)}."
+    :leaning => if works.tower.lean.abs() <= lean_limit {
+      while_upright(works)
     } else {
-      while_leaning(job)
+      while_leaning(works)
     }
   }
 }
 
 // The harm would be for the engineer to work against the advice. She decides every half day.
-pub proof fn engineer_heeds_advice_to_lift(job: Works, surveys: Int) {
-  require advice(job, surveys: surveys) == "The weights are on the low side now. Lift them off!"
-    or advice(job, surveys: surveys)
+pub proof fn engineer_heeds_advice_to_lift(works: Works, surveys: Int) {
+  require advice(works, surveys: surveys) == "The weights are on the low side now. Lift them off!"
+    or advice(works, surveys: surveys)
       == "It's upright. Lift the weights off, so that it stands by itself."
-  claim engineer.next_command(job)
-    == if job.now() % 10 == 0 { some(Command.lift_weight) } else { none }
+  claim engineer.next_command(works)
+    == if works.now() % 10 == 0 { some(Command.lift_weight) } else { none }
 }
 
 fn cost(grains: Int, surveys: Int) -> Text {
@@ -112,20 +112,20 @@ fn cost(grains: Int, surveys: Int) -> Text {
   if surveys == 0 { taken } else { "{taken} and {surveys.with_noun("survey", "surveys")}" }
 }
 
-fn while_upright(job: Works) -> Text {
-  if job.tower.weights != 0 {
+fn while_upright(works: Works) -> Text {
+  if works.tower.weights != 0 {
     return "It's upright. Lift the weights off, so that it stands by itself."
   }
 
-  if days_watched(job) < 3 {
+  if days_watched(works) < 3 {
     return "It's upright for now. Wait, and see whether the ground has finished."
   }
 
   "Hands off. It has to keep still for {watch.watch_days} days."
 }
 
-fn while_leaning(job: Works) -> Text {
-  (tower, high_side) = (job.tower, job.tower.high_side().name)
+fn while_leaning(works: Works) -> Text {
+  (tower, high_side) = (works.tower, works.tower.high_side().name)
   if tower.has_weights_on_low_side() {
     return "The weights are on the low side now. Lift them off!"
   }
@@ -134,22 +134,22 @@ fn while_leaning(job: Works) -> Text {
     return "It will fall at 8°. Add weights to buy time!"
   }
 
-  if not job.ground.has_room_for_spoil() { return with_buckets_full(job) }
-  if job.ground.spoil.is_empty() { return introduction(job.plot) }
-  if job.ground.cells.any(is_cavity_in_clay) {
+  if not works.ground.has_room_for_spoil() { return with_buckets_full(works) }
+  if works.ground.spoil.is_empty() { return introduction(works.plot) }
+  if works.ground.cells.any(is_cavity_in_clay) {
     return "Cavities are still open in the clay. The tower will move when they close."
   }
 
-  if tower.lean * job.plot.lean < 0 { return "Too far! The high side is on the {high_side} now." }
+  if tower.lean * works.plot.lean < 0 { return "Too far! The high side is on the {high_side} now." }
   "Take small bites from under the {high_side} side, and watch the pendulum."
 }
 
-fn with_buckets_full(job: Works) -> Text {
-  if job.ground.cells.any(cell => cell is :cavity(_)) {
+fn with_buckets_full(works: Works) -> Text {
+  if works.ground.cells.any(cell => cell is :cavity(_)) {
     return "The buckets are full, so the drill can take no more."
   }
 
-  if job.tower.lean.abs() <= degree {
+  if works.tower.lean.abs() <= degree {
     return "The buckets are full. Weights can still draw it slowly upright."
   }
 
@@ -159,8 +159,8 @@ fn with_buckets_full(job: Works) -> Text {
 const advice_to_start_again =
   "The buckets are full, and it still leans. Start again, with fewer bites."
 
-pub fn urges_restart(job: Works) -> Bool {
-  job.tower.has_fallen() or advice(job) == advice_to_start_again
+pub fn urges_restart(works: Works) -> Bool {
+  works.tower.has_fallen() or advice(works) == advice_to_start_again
 }
 
 fn is_cavity_in_clay(cell: Cell) -> Bool {

@@ -1,116 +1,117 @@
 import ../rules/grid { Spot }
-import ../rules/works { Verdict }
+import ../rules/works { Verdict, under_edge }
 
 expect degrees(5_000_000, 2) == "5.00°" and degrees(-500_001, 2) == "0.51°"
 expect degrees(0, 3) == "0.000°" and degrees(10_001, 3) == "0.011°"
 expect way(-1) == "left" and way(1) == "right"
 expect [-1, 0, 5_390_001].map(lean_of) == ["0.01° left", "0.00°", "5.40° right"]
 
-fn advice_after(edit job: Works, days: Int) -> Text {
-  for _ in 0..days * ticks_per_day { job.step() }
-  advice(job)
+fn advice_after(edit works: Works, days: Int) -> Text {
+  for _ in 0..days * ticks_per_day { works.step() }
+  advice(works)
 }
 
 test "the advice follows a tower that's drilled once and then left" {
-  var job = Works(:marsh)
-  expect advice(job).starts_with("Deep, soft clay")
-  job.obey(:bite(works.under_edge(:left)))
-  expect advice_after(edit job, 2).starts_with("Cavities are still open in the clay.")
-  expect advice_after(edit job, 28) == "It will fall at 8°. Add weights to buy time!"
-  for _ in 0..6 { job.obey(:add_weight) }
-  expect advice(job) == "Take small bites from under the left side, and watch the pendulum."
-  expect advice_after(edit job, 200) == "The tower has fallen. It stood for {job.day()} days."
+  var works = Works(:marsh)
+  expect advice(works).starts_with("Deep, soft clay")
+  works.obey(:bite(under_edge(:left)))
+  expect advice_after(edit works, 2).starts_with("Cavities are still open in the clay.")
+  expect advice_after(edit works, 28) == "It will fall at 8°. Add weights to buy time!"
+  for _ in 0..6 { works.obey(:add_weight) }
+  expect advice(works) == "Take small bites from under the left side, and watch the pendulum."
+  expect advice_after(edit works, 200) == "The tower has fallen. It stood for {works.day()} days."
 }
 
 test "a tower that's about to fall to the left gets the same warning" {
-  var job = Works(:harbor)
-  while job.tower.lean >= -7 * degree {
-    expect advice(job).starts_with("This one leans left")
-    job.step()
+  var works = Works(:harbor)
+  while works.tower.lean >= -7 * degree {
+    expect advice(works).starts_with("This one leans left")
+    works.step()
   }
 
-  expect advice(job) == "It will fall at 8°. Add weights to buy time!"
+  expect advice(works) == "It will fall at 8°. Add weights to buy time!"
 }
 
-fn bite_until(edit job: Works, spot_for: fn(Works) -> Spot, is_done: fn(Works) -> Bool) {
-  while not is_done(job) {
-    if job.drill.is_ready() { job.obey(:bite(spot_for(job))) }
-    job.step()
-    expect job.day() < 300 and job.verdict() == :leaning
+fn bite_until(edit works: Works, spot_for: fn(Works) -> Spot, is_done: fn(Works) -> Bool) {
+  while not is_done(works) {
+    if works.drill.is_ready() { works.obey(:bite(spot_for(works))) }
+    works.step()
+    expect works.day() < 300 and works.verdict() == :leaning
   }
 }
 
 test "the advice follows a tower that's drilled too far, with a weight left on" {
-  var job = Works(:meadow)
-  job.obey(:add_weight)
-  bite_until(edit job, _ => Spot { column: 80, row: 14 }, now => now.tower.lean < -degree)
-  expect advice(job) == "The weights are on the low side now. Lift them off!"
-  job.obey(:lift_weight)
-  expect advice_after(edit job, 21) == "Too far! The high side is on the right now."
+  var works = Works(:meadow)
+  works.obey(:add_weight)
+  bite_until(edit works, _ => Spot { column: 80, row: 14 }, now => now.tower.lean < -degree)
+  expect advice(works) == "The weights are on the low side now. Lift them off!"
+  works.obey(:lift_weight)
+  expect advice_after(edit works, 21) == "Too far! The high side is on the right now."
 }
 
 // Wastes its bites on both sides of the middle, which keeps the tower near this lean.
 fn with_full_buckets(lean: Int) -> Works {
-  var job = Works(:meadow, seed: 3)
+  var works = Works(:meadow, seed: 3)
   bite_until(
-    edit job,
+    edit works,
     now => Spot {
       column: (if now.tower.lean > lean { 93 } else { 107 }) + now.now() % 7,
       row: 20 + now.now() % 23,
     },
     now => now.ground.spoil.size == 480,
   )
-  job
+  works
 }
 
 const start_again = "The buckets are full, and it still leans. Start again, with fewer bites."
 
 test "the advice and the tally say when the buckets are full" {
-  var job = with_full_buckets(3 * degree)
-  expect tally(job.ground) == "6,959 in the ground + 480 in buckets = 7,439"
-  expect advice(job) == "The buckets are full, so the drill can take no more."
-  expect not urges_restart(job)
+  var works = with_full_buckets(3 * degree)
+  expect tally(works.ground) == "6,959 in the ground + 480 in buckets = 7,439"
+  expect advice(works) == "The buckets are full, so the drill can take no more."
+  expect not urges_restart(works)
 
   // By then the last cavity has closed.
-  expect advice_after(edit job, 21) == start_again and urges_restart(job)
+  expect advice_after(edit works, 21) == start_again and urges_restart(works)
 }
 
 test "with full buckets, weights draw a resting tower upright, and the advice says to lift them" {
   set_time_limit(120s)
-  var job = with_full_buckets(-730_000)
-  expect advice_after(edit job, 21)
+  var works = with_full_buckets(-730_000)
+  expect advice_after(edit works, 21)
     == "The buckets are full. Weights can still draw it slowly upright."
-  expect degrees(job.tower.lean, 2) == "0.73°" and way(job.tower.lean) == "left"
-  expect not urges_restart(job)
+  expect degrees(works.tower.lean, 2) == "0.73°" and way(works.tower.lean) == "left"
+  expect not urges_restart(works)
 
-  for _ in 0..6 { job.obey(:add_weight) }
-  while job.tower.lean < -degree / 2 { job.step() }
-  while job.tower.lean <= degree / 2 {
-    expect advice(job) == "It's upright. Lift the weights off, so that it stands by itself."
-    job.step()
+  for _ in 0..6 { works.obey(:add_weight) }
+  while works.tower.lean < -degree / 2 { works.step() }
+  while works.tower.lean <= degree / 2 {
+    expect advice(works) == "It's upright. Lift the weights off, so that it stands by itself."
+    works.step()
   }
 
-  while job.verdict() != :fallen {
-    expect advice(job) == "The weights are on the low side now. Lift them off!"
-    job.step()
+  while works.verdict() != :fallen {
+    expect advice(works) == "The weights are on the low side now. Lift them off!"
+    works.step()
   }
 
-  expect urges_restart(job)
+  expect urges_restart(works)
 }
 
 test "with full buckets and a steep lean, the advice is to start again, or past 7° to buy time" {
   set_time_limit(120s)
-  var job = with_full_buckets(-5 * degree)
-  while job.tower.lean > -6_500_000 { job.step() }
-  expect advice(job) == start_again and urges_restart(job)
+  var works = with_full_buckets(-5 * degree)
+  while works.tower.lean > -6_500_000 { works.step() }
+  expect advice(works) == start_again and urges_restart(works)
 
-  while job.tower.lean > -7_120_000 { job.step() }
+  while works.tower.lean > -7_120_000 { works.step() }
   for _ in 0..6 {
-    expect advice(job) == "It will fall at 8°. Add weights to buy time!" and not urges_restart(job)
-    job.obey(:add_weight)
+    expect advice(works) == "It will fall at 8°. Add weights to buy time!"
+      and not urges_restart(works)
+    works.obey(:add_weight)
   }
 
-  expect advice(job) == start_again and urges_restart(job)
+  expect advice(works) == start_again and urges_restart(works)
 }
 
 fn said_of(ending: Ending) -> Text {

@@ -124,14 +124,14 @@ test "wherever it's pointed, the drill aims at soil and passes under the slab" (
 
 test "the drill still passes under the slab when the tower has sunk since it was sent" {
   set_time_limit(120s)
-  var job = Works(each(Plot.meadow, Plot.harbor, Plot.marsh)), rng = random.new(1)
-  while job.ground.has_room_for_spoil() and job.verdict() == :leaning {
+  var works = Works(each(Plot.meadow, Plot.harbor, Plot.marsh)), rng = random.new(1)
+  while works.ground.has_room_for_spoil() and works.verdict() == :leaning {
     // Four orders are always waiting, and each is as shallow as it can be.
-    column = grid.middle + grid.sign_of(job.tower.high_side()) * rng.below(32)
-    job.obey(:bite(grid.spot_at(column, 0) else panic("off the grid")))
-    job.step()
-    if job.drill.tip() is some(tip) {
-      expect_clear_of(Footing.tilted(job.tower.depth, job.tower.lean), tip)
+    column = grid.middle + grid.sign_of(works.tower.high_side()) * rng.below(32)
+    works.obey(:bite(grid.spot_at(column, 0) else panic("off the grid")))
+    works.step()
+    if works.drill.tip() is some(tip) {
+      expect_clear_of(Footing.tilted(works.tower.depth, works.tower.lean), tip)
     }
   }
 }

@@ -4,12 +4,12 @@ import ./works { Works }
 
 // Leaves a tower alone with some weights on it, and gives the day and the lean at which it falls.
 fn fall_of(plot: Plot, weights: Int) -> (Int, Int) {
-  var job = Works(plot)
-  for _ in 0..weights { job.obey(:add_weight) }
-  while job.verdict() == :leaning and job.day() < 2000 { job.step() }
+  var works = Works(plot)
+  for _ in 0..weights { works.obey(:add_weight) }
+  while works.verdict() == :leaning and works.day() < 2000 { works.step() }
 
-  expect job.verdict() == :fallen and 8_000_000 <= job.tower.lean.abs() < 8_020_000
-  (job.day(), job.tower.lean)
+  expect works.verdict() == :fallen and 8_000_000 <= works.tower.lean.abs() < 8_020_000
+  (works.day(), works.tower.lean)
 }
 
 test "a tower falls at 8° to either side, and not a hair sooner" {
@@ -34,15 +34,15 @@ test "weights at least double a tower's time, but don't save it" {
 
 // Eases the meadow's tower to about this lean, stacks six weights on it, and lets it settle.
 fn weighted_at(lean: Int) -> Works {
-  var job = Works(:meadow)
-  while job.tower.lean > lean {
-    job.obey(:bite(grid.Spot { column: 80, row: 14 }))
-    for _ in 0..60 { job.step() }
+  var works = Works(:meadow)
+  while works.tower.lean > lean {
+    works.obey(:bite(grid.Spot { column: 80, row: 14 }))
+    for _ in 0..60 { works.step() }
   }
 
-  for _ in 0..6 { job.obey(:add_weight) }
-  for _ in 0..600 { job.step() }
-  job
+  for _ in 0..6 { works.obey(:add_weight) }
+  for _ in 0..600 { works.step() }
+  works
 }
 
 test "six weights hold a tower still at 3°, and drag one at 1° over the other way" {
@@ -87,68 +87,68 @@ test "the tower comes to rest on its bed, bent back by 0.05° for each weight" {
 
 // Taps 20.5 grains left every 6 days, 50 times, going round five depths from 18.5 to 30.5.
 fn after_slow_bites() -> Works {
-  var job = Works(:marsh, seed: 2)
+  var works = Works(:marsh, seed: 2)
   for bite in 0..50 {
-    job.obey(:bite(grid.Spot { column: 83, row: 28 + bite % 5 * 3 }))
-    for _ in 0..6 * 20 { job.step() }
+    works.obey(:bite(grid.Spot { column: 83, row: 28 + bite % 5 * 3 }))
+    for _ in 0..6 * 20 { works.step() }
   }
 
-  job
+  works
 }
 
 test "a tower that's left alone after a long game of slow bites still creeps, and falls" {
   set_time_limit(120s)
-  var job = after_slow_bites()
-  while job.verdict() == :leaning and job.day() < 500 { job.step() }
-  expect job.verdict() == :fallen and job.tower.lean > 0 and job.day() < 500
-  expect job.ground.cells.count(cell => cell.is_grain()) + job.ground.spoil.size
+  var works = after_slow_bites()
+  while works.verdict() == :leaning and works.day() < 500 { works.step() }
+  expect works.verdict() == :fallen and works.tower.lean > 0 and works.day() < 500
+  expect works.ground.cells.count(cell => cell.is_grain()) + works.ground.spoil.size
     == Works(:marsh).ground.cells.count(cell => cell.is_grain())
 }
 
 fn saved_marsh() -> Works {
-  var job = Works(:marsh, seed: 2)
-  engineer.work_until_verdict(edit job)
-  job
+  var works = Works(:marsh, seed: 2)
+  engineer.work_until_verdict(edit works)
+  works
 }
 
 // Drags the tower over with six weights until it leans this far toward them, and lifts them.
-fn swing(edit job: Works, lean: Int) {
-  for _ in 0..6 { job.obey(:add_weight) }
-  (way, last_day) = (Int(job.tower.weights).clamp(-1, 1), job.day() + 160)
-  while job.tower.lean * way < lean and job.day() < last_day { job.step() }
-  expect job.tower.lean * way >= lean
-  for _ in 0..6 { job.obey(:lift_weight) }
+fn swing(edit works: Works, lean: Int) {
+  for _ in 0..6 { works.obey(:add_weight) }
+  (way, last_day) = (Int(works.tower.weights).clamp(-1, 1), works.day() + 160)
+  while works.tower.lean * way < lean and works.day() < last_day { works.step() }
+  expect works.tower.lean * way >= lean
+  for _ in 0..6 { works.obey(:lift_weight) }
 }
 
 test "weights swing a tower to and fro 25 times, and no swing takes more than 160 days" {
   set_time_limit(240s)
-  var job = saved_marsh()
+  var works = saved_marsh()
   for earlier in 0..25 {
-    swing(edit job, degree)
-    expect (job.tower.lean < 0) == (earlier % 2 == 0)
+    swing(edit works, degree)
+    expect (works.tower.lean < 0) == (earlier % 2 == 0)
   }
 }
 
 test "after years of swings and any number of bites, weights and the creep work as fast as ever" {
   set_time_limit(240s)
   (swings, grains) = each((17, 480), (18, 480), (20, 200), (41, 0))
-  var job = saved_marsh(), rng = random.new(swings)
-  for _ in 0..swings { swing(edit job, degree) }
+  var works = saved_marsh(), rng = random.new(swings)
+  for _ in 0..swings { swing(edit works, degree) }
 
   // These bites are near the middle or beside the slab, so they leave the tower nearly upright.
-  while job.ground.spoil.size < grains {
+  while works.ground.spoil.size < grains {
     distance = if rng.chance(0.7) { rng.below(12) } else { 38 + rng.below(4) }
-    column = grid.middle + grid.sign_of(job.tower.high_side()) * distance
-    job.obey(:bite(grid.Spot { column, row: rng.below(grid.rows) }))
-    for _ in 0..100 { job.step() }
+    column = grid.middle + grid.sign_of(works.tower.high_side()) * distance
+    works.obey(:bite(grid.Spot { column, row: rng.below(grid.rows) }))
+    for _ in 0..100 { works.step() }
   }
 
-  for _ in 0..400 { job.step() }
-  swing(edit job, 1_800_000)
-  for _ in 0..100 { job.step() }
+  for _ in 0..400 { works.step() }
+  swing(edit works, 1_800_000)
+  for _ in 0..100 { works.step() }
 
   // On the marsh, a fresh tower's lean beyond 1° doubles in about 102 days.
-  (start, doublings) = (job.day(), (7e6 / F64(job.tower.lean.abs() - degree)).log2())
-  while job.verdict() == :leaning and job.day() < start + 1000 { job.step() }
-  expect job.verdict() == :fallen and 90.0 < F64(job.day() - start) / doublings < 115.0
+  (start, doublings) = (works.day(), (7e6 / F64(works.tower.lean.abs() - degree)).log2())
+  while works.verdict() == :leaning and works.day() < start + 1000 { works.step() }
+  expect works.verdict() == :fallen and 90.0 < F64(works.day() - start) / doublings < 115.0
 }
