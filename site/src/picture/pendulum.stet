@@ -14,24 +14,24 @@ const safe_green = srgb(0x38d078)
 const hook = vec2(0, 1 - masonry.belfry_start)
 const length: F32 = 97
 
-// `reading` is the lean that it points to, in radians. That swings about the true lean for a while
+// `angle` is the lean that it points to, in radians. That swings about the true lean for a while
 // after the tower moves.
-pub type Pendulum { pub readonly reading: F32, speed: F32 = 0 }
+pub type Pendulum { pub readonly angle: F32, speed: F32 = 0 }
 
-pub fn Pendulum.new(lean: F32) -> Pendulum { Pendulum { reading: lean } }
+pub fn Pendulum.new(lean: F32) -> Pendulum { Pendulum { angle: lean } }
 
 // Long steps would make the swing grow, so the time is cut into short ones.
 pub fn Pendulum.follow(edit self, lean: F32, days: F32) {
   steps = (days * 60).ceil().to_int_clamped()
   for _ in 0..steps {
-    @speed += ((lean - @reading) * 14 - @speed * 0.7) * days / F32(steps)
-    @reading += @speed * days / F32(steps)
+    @speed += ((lean - @angle) * 14 - @speed * 0.7) * days / F32(steps)
+    @angle += @speed * days / F32(steps)
   }
 }
 
 pub fn Pendulum.sketch(self, edit sketch: Sketch, stance: Stance) {
   sketch_scale(edit sketch, stance)
-  sketch.move_to(stance.place(hook), stance.angle - @reading)
+  sketch.move_to(stance.place(hook), stance.angle - @angle)
   sketch.rod(Vec2.zero(), vec2(0, length - 5), 0.26, wire)
   sketch.disc(Vec2.zero(), 0.9, brass)
   sketch_bob(edit sketch, vec2(0, length), 1.9)

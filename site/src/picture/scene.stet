@@ -100,7 +100,7 @@ pub fn Scene.draw_loupe(self, works: Works, canvas: HTMLCanvasElement) {
 }
 
 pub fn Scene.draw_trace(self, outlook: Outlook, canvas: HTMLCanvasElement) {
-  trace.draw(canvas, outlook.works.watch.readings, outlook.leans_ahead(), @pendulum)
+  trace.draw(canvas, outlook.works.watch.entries, outlook.leans_ahead(), @pendulum)
 }
 
 fn Scene.season(self, works: Works) -> Season { Season.after(F32(@time), works.plot) }

@@ -7,7 +7,7 @@ import shading { Camera2d, Rgb, Vec2, srgb, vec2 }
 import ../rules/calendar { ticks_per_day }
 import ../rules/footing { Lean, degree }
 import ../rules/tower { falling_lean }
-import ../rules/watch { Reading, lean_limit }
+import ../rules/watch { Entry, lean_limit }
 import ./pendulum { Pendulum }
 import ./sketch { Sketch }
 import ./view { View }
@@ -32,23 +32,19 @@ const stretches = 300
 // A dash and a gap are each this long, before the dash's ends are rounded.
 const dash_length: F32 = 3.5
 
-// The readings and the leans that a survey foretells, with the length of paper that each one takes.
-data Chart { readings: [Reading], ahead: [Lean], tick_length: F32 }
+// The entries and the leans that a survey foretells, with the length of paper that each one takes.
+data Chart { entries: [Entry], ahead: [Lean], tick_length: F32 }
 
-fn Chart.fitted(readings: [Reading], ahead: [Lean], height: F32) -> Chart {
+fn Chart.fitted(entries: [Entry], ahead: [Lean], height: F32) -> Chart {
   length = height - room_above_pen - 4
-  Chart {
-    readings,
-    ahead,
-    tick_length: length / F32(max(readings.size + ahead.size, fewest_ticks)),
-  }
+  Chart { entries, ahead, tick_length: length / F32(max(entries.size + ahead.size, fewest_ticks)) }
 }
 
-pub fn draw(canvas: HTMLCanvasElement, readings: [Reading], ahead: [Lean], bob: Pendulum) {
+pub fn draw(canvas: HTMLCanvasElement, entries: [Entry], ahead: [Lean], bob: Pendulum) {
   frame = Frame.new(canvas)
   pixel = 100 / F32(frame.width)
   size = vec2(100, F32(frame.height) * pixel)
-  chart = Chart.fitted(readings, ahead, size.y)
+  chart = Chart.fitted(entries, ahead, size.y)
   view = View { camera: Camera2d { top_left: vec2(-50, chart.top()), size }, pixel }
 
   var sketch = Sketch()
@@ -69,21 +65,21 @@ pub fn draw(canvas: HTMLCanvasElement, readings: [Reading], ahead: [Lean], bob: 
 }
 
 fn sketch_pen(edit sketch: Sketch, bob: Pendulum) {
-  pen = vec2(bob.reading / F32(footing.radians(degree)) * units_per_degree, 0)
+  pen = vec2(bob.angle / F32(footing.radians(degree)) * units_per_degree, 0)
   sketch.rod(pen - vec2(0, 12), vec2(pen.x * 0.93, -room_above_pen), 0.45, pendulum.wire)
   pendulum.sketch_bob(edit sketch, pen, 5)
 }
 
 fn x_of(lean: Int) -> F32 { F32(lean) / F32(degree) * units_per_degree }
 
-fn Chart.y_of(self, tick: Int) -> F32 { F32(@readings.size - 1 - tick) * @tick_length }
+fn Chart.y_of(self, tick: Int) -> F32 { F32(@entries.size - 1 - tick) * @tick_length }
 
-fn Chart.tick_count(self) -> Int { @readings.size + @ahead.size }
+fn Chart.tick_count(self) -> Int { @entries.size + @ahead.size }
 
 fn Chart.top(self) -> F32 { @y_of(@tick_count() - 1) - room_above_pen }
 
 fn Chart.point(self, tick: Int) -> Vec2 {
-  lean = if tick < @readings.size { @readings[tick].lean } else { @ahead[tick - @readings.size] }
+  lean = if tick < @entries.size { @entries[tick].lean } else { @ahead[tick - @entries.size] }
   vec2(x_of(lean), @y_of(tick))
 }
 
@@ -114,9 +110,9 @@ fn Chart.sketch_ruling(self, edit sketch: Sketch, height: F32) {
 // A band down the side that the weights were on, as wide as the stack was high.
 fn Chart.sketch_weights(self, edit sketch: Sketch) {
   var since = 0
-  for tick, reading in @readings {
-    weights = @readings[since].weights
-    if reading.weights == weights and tick < @readings.size - 1 { continue }
+  for tick, entry in @entries {
+    weights = @entries[since].weights
+    if entry.weights == weights and tick < @entries.size - 1 { continue }
     if weights != 0 {
       width = F32(weights.abs()) * 1.1
       x = (x_of(falling_lean) - width / 2) * F32(weights.clamp(-1, 1))
@@ -130,7 +126,7 @@ fn Chart.sketch_weights(self, edit sketch: Sketch) {
 
 fn Chart.sketch_line(self, edit sketch: Sketch) {
   var from = @point(0)
-  for tick in turning_ticks(@readings) {
+  for tick in turning_ticks(@entries) {
     sketch.rod(from, @point(tick), 0.65, ink)
     from = @point(tick)
   }
@@ -138,7 +134,7 @@ fn Chart.sketch_line(self, edit sketch: Sketch) {
 
 // The dashes are measured back from the survey's end, so they keep still as the days pass.
 fn Chart.sketch_survey(self, edit sketch: Sketch) {
-  today = @readings.size - 1
+  today = @entries.size - 1
   var from = @point(@tick_count() - 1), is_dash = true
   for tick in reverse today..today + @ahead.size {
     to = @point(tick)
@@ -148,60 +144,60 @@ fn Chart.sketch_survey(self, edit sketch: Sketch) {
   }
 }
 
-// The first and last readings, and the two extremes of each stretch between them, in order. So a
+// The first and last entries, and the two extremes of each stretch between them, in order. So a
 // brief swing still shows in a long history.
-fn turning_ticks(readings: [Reading]) -> List<Int> {
-  require readings.size > 0
-  claim result.first() == 0 and result.last() == readings.size - 1
+fn turning_ticks(entries: [Entry]) -> List<Int> {
+  require entries.size > 0
+  claim result.first() == 0 and result.last() == entries.size - 1
   claim every k in 1..result.size { result[k - 1] <= result[k] }
-  claim every tick in 0..readings.size { is_spanned(readings, tick, result) }
+  claim every tick in 0..entries.size { is_spanned(entries, tick, result) }
 
-  stride = readings.size.ceil_div(stretches)
+  stride = entries.size.ceil_div(stretches)
   var ticks: List<Int> = [0], start = 0
-  while start < readings.size {
-    invariant every tick in ticks { 0 <= tick <= min(start, readings.size - 1) }
-    invariant every tick in 0..min(start, readings.size) { is_spanned(readings, tick, ticks) }
+  while start < entries.size {
+    invariant every tick in ticks { 0 <= tick <= min(start, entries.size - 1) }
+    invariant every tick in 0..min(start, entries.size) { is_spanned(entries, tick, ticks) }
 
     var least = start, most = start
-    for tick in start..min(start + stride, readings.size) {
-      invariant start <= least < min(start + stride, readings.size)
-        and start <= most < min(start + stride, readings.size)
+    for tick in start..min(start + stride, entries.size) {
+      invariant start <= least < min(start + stride, entries.size)
+        and start <= most < min(start + stride, entries.size)
       invariant every k in start..tick {
-        readings[least].lean <= readings[k].lean <= readings[most].lean
+        entries[least].lean <= entries[k].lean <= entries[most].lean
       }
 
-      if readings[tick].lean < readings[least].lean { least = tick }
-      if readings[tick].lean > readings[most].lean { most = tick }
+      if entries[tick].lean < entries[least].lean { least = tick }
+      if entries[tick].lean > entries[most].lean { most = tick }
     }
 
     ticks.extend([min(least, most), max(least, most)])
     start += stride
   }
 
-  ticks + [readings.size - 1]
+  ticks + [entries.size - 1]
 }
 
 // Within a 300th of the history from this tick, two of `ticks` lean at least as far left and right.
-spec fn is_spanned(readings: [Reading], tick: Int, ticks: [Int]) -> Bool {
-  require 0 <= tick < readings.size
+spec fn is_spanned(entries: [Entry], tick: Int, ticks: [Int]) -> Bool {
+  require 0 <= tick < entries.size
 
   (any left in ticks {
-    is_near(readings, left, tick) and readings[left].lean <= readings[tick].lean
+    is_near(entries, left, tick) and entries[left].lean <= entries[tick].lean
   })
     and (any right in ticks {
-      is_near(readings, right, tick) and readings[right].lean >= readings[tick].lean
+      is_near(entries, right, tick) and entries[right].lean >= entries[tick].lean
     })
 }
 
-spec fn is_near(readings: [Reading], other: Int, tick: Int) -> Bool {
-  0 <= other < readings.size and (other - tick).abs() * 300 < readings.size
+spec fn is_near(entries: [Entry], other: Int, tick: Int) -> Bool {
+  0 <= other < entries.size and (other - tick).abs() * 300 < entries.size
 }
 
 // Clay is what the player has to wait for, so its dots go on top.
 fn Chart.sketch_bites(self, edit sketch: Sketch) {
   var in_clay = List<Vec2>()
-  for tick, reading in @readings {
-    soil = reading.bite else continue
+  for tick, entry in @entries {
+    soil = entry.bite else continue
     if soil == :clay {
       in_clay.push(@point(tick))
     } else {

@@ -8,7 +8,7 @@ import ./ground { Cavity, Ground, Soil, has_only_taken_from, has_same_books, has
 import ./plots { Plot }
 import ./settling
 import ./tower { Tower }
-import ./watch { Reading, Watch }
+import ./watch { Entry, Watch }
 
 pub type Verdict = leaning | safe | fallen
 
@@ -25,15 +25,15 @@ pub type Works {
   // The watch judges the tower as it really stands.
   claim @watch.latest().lean == @tower.lean
   // No game goes on past a lean of 8°, to either side.
-  claim every k in 0..@watch.readings.size - 1 { -8_000_000 < @watch.readings[k].lean < 8_000_000 }
+  claim every k in 0..@watch.entries.size - 1 { -8_000_000 < @watch.entries[k].lean < 8_000_000 }
   // No cavity is ever more than 2 days old in sand, or 20 in clay, and its bite is on the record.
   claim every cavity: Cavity {
-    @ground.count_of(cavity) == 0 or is_recent(cavity, @watch.readings)
+    @ground.count_of(cavity) == 0 or is_recent(cavity, @watch.entries)
   }
   // The harm would be a yellow dot for a bite whose clay has still to settle.
   claim every cavity: Cavity {
     if @ground.count_of(cavity) > 0 and cavity.left_by.soil == :clay {
-      @watch.readings.get(cavity.opened_at + 1)?.bite == :clay
+      @watch.entries.get(cavity.opened_at + 1)?.bite == :clay
     }
   }
 
@@ -46,11 +46,11 @@ pub type Works {
     @drill.errands().size <= old @drill.errands().size and @tower.weights == old @tower.weights
   }
 
-// The bite at one tick shows in the next reading. A day is 20 ticks.
-spec fn is_recent(cavity: Cavity, readings: [Reading]) -> Bool {
-  age = readings.size - 1 - cavity.opened_at
+// The bite at one tick shows in the next entry. A day is 20 ticks.
+spec fn is_recent(cavity: Cavity, entries: [Entry]) -> Bool {
+  age = entries.size - 1 - cavity.opened_at
   1 <= age <= (if cavity.left_by.soil == :sand { 40 } else { 400 })
-    and readings[cavity.opened_at + 1].bite is not none
+    and entries[cavity.opened_at + 1].bite is not none
 }
 
 pub fn Works.new(plot: Plot, seed: Int = 1) -> Works {
@@ -58,14 +58,14 @@ pub fn Works.new(plot: Plot, seed: Int = 1) -> Works {
   claim terminates
   claim result.plot == plot and result.ground.cells == plot.ground().cells
   claim result.ground.spoil.is_empty() and result.drill.errands().is_empty()
-  claim result.watch.readings == [Reading { lean: result.tower.lean }] and result.tower.weights == 0
+  claim result.watch.entries == [Entry { lean: result.tower.lean }] and result.tower.weights == 0
 
   ground = plot.ground()
   tower = Tower(ground, plot.softness)
   Works {
     plot,
     drill: Drill(first_aim(plot)),
-    watch: Watch(Reading { lean: tower.lean }),
+    watch: Watch(Entry { lean: tower.lean }),
     ground,
     tower,
     rng: random.new(seed),
@@ -83,7 +83,7 @@ pub fn under_edge(side: Side) -> Spot {
 }
 
 // The number of ticks that have passed.
-pub fn Works.now(self) -> Int { @watch.readings.size - 1 }
+pub fn Works.now(self) -> Int { @watch.entries.size - 1 }
 
 pub fn Works.day(self) -> Int { @now() / ticks_per_day + 1 }
 
@@ -228,8 +228,8 @@ pub fn Works.step(edit self) {
     }
   }
 
-  // The record gains one reading at each tick, and none is ever changed or dropped.
-  claim old @tower.has_fallen() or @watch.readings == old @watch.readings + [@watch.latest()]
+  // The record gains one entry at each tick, and none is ever changed or dropped.
+  claim old @tower.has_fallen() or @watch.entries == old @watch.entries + [@watch.latest()]
   claim old @tower.has_fallen() or @watch.latest().weights == @tower.weights
   claim old @tower.has_fallen()
     or (@watch.latest().bite is none) == (@ground.spoil.size == old @ground.spoil.size)
@@ -243,7 +243,7 @@ pub fn Works.step(edit self) {
   bite = if @drill.step() is some(tip) { bite_at(edit @ground, tip, now) } else { none }
   settling.settle(edit @ground, now, edit @rng)
   @tower.step(edit @ground, edit @rng)
-  @watch.record(Reading { lean: @tower.lean, weights: @tower.weights, bite })
+  @watch.record(Entry { lean: @tower.lean, weights: @tower.weights, bite })
 }
 
 // Gives the slowest soil that was taken, since that's what the player has to wait for.
