@@ -87,14 +87,22 @@ pub fn advice(works: Works, surveys: Int = 0) -> Text {
       }
   }
 
-  match works.verdict() {
+  high_side = works.tower.high_side().name
+  match choose_advice(works) {
     :fallen => "The tower has fallen. It stood for {works.day().with_noun("day", "days")}."
     :safe => "Declared safe! It took {cost(works.ground.spoil.size, surveys)}."
-    :leaning => if works.tower.lean.abs() <= lean_limit {
-      while_upright(works)
-    } else {
-      while_leaning(works)
-    }
+    :lift_from_upright => "It's upright. Lift the weights off, so that it stands by itself."
+    :wait_and_see => "It's upright for now. Wait, and see whether the ground has finished."
+    :hands_off => "Hands off. It has to keep still for {watch.watch_days} days."
+    :lift_from_low_side => "The weights are on the low side now. Lift them off!"
+    :buy_time => "It will fall at 8°. Add weights to buy time!"
+    :no_more_bites => "The buckets are full, so the drill can take no more."
+    :draw_upright => "The buckets are full. Weights can still draw it slowly upright."
+    :start_again => "The buckets are full, and it still leans. Start again, with fewer bites."
+    :introduction => introduction(works.plot)
+    :wait_for_clay => "Cavities are still open in the clay. The tower will move when they close."
+    :too_far => "Too far! The high side is on the {high_side} now."
+    :take_bites => "Take small bites from under the {high_side} side, and watch the pendulum."
   }
 }
 
@@ -112,55 +120,52 @@ fn cost(grains: Int, surveys: Int) -> Text {
   if surveys == 0 { taken } else { "{taken} and {surveys.with_noun("survey", "surveys")}" }
 }
 
-fn while_upright(works: Works) -> Text {
-  if works.tower.weights != 0 {
-    return "It's upright. Lift the weights off, so that it stands by itself."
-  }
+// What the advice is, apart from its wording.
+type Advice =
+  | fallen
+  | safe
+  | lift_from_upright
+  | wait_and_see
+  | hands_off
+  | lift_from_low_side
+  | buy_time
+  | no_more_bites
+  | draw_upright
+  | start_again
+  | introduction
+  | wait_for_clay
+  | too_far
+  | take_bites
 
-  if days_watched(works) < 3 {
-    return "It's upright for now. Wait, and see whether the ground has finished."
-  }
+pub fn urges_restart(works: Works) -> Bool { choose_advice(works) is :fallen | :start_again }
 
-  "Hands off. It has to keep still for {watch.watch_days} days."
+fn choose_advice(works: Works) -> Advice {
+  match works.verdict() {
+    :fallen => :fallen
+    :safe => :safe
+    :leaning if works.tower.lean.abs() <= lean_limit => while_upright(works)
+    :leaning => while_leaning(works)
+  }
 }
 
-fn while_leaning(works: Works) -> Text {
-  (tower, high_side) = (works.tower, works.tower.high_side().name)
-  if tower.has_weights_on_low_side() {
-    return "The weights are on the low side now. Lift them off!"
-  }
+fn while_upright(works: Works) -> Advice {
+  if works.tower.weights != 0 { return :lift_from_upright }
+  if days_watched(works) < 3 { :wait_and_see } else { :hands_off }
+}
 
-  if tower.lean.abs() > 7 * degree and tower.can_add_weight() {
-    return "It will fall at 8°. Add weights to buy time!"
-  }
-
+fn while_leaning(works: Works) -> Advice {
+  tower = works.tower
+  if tower.has_weights_on_low_side() { return :lift_from_low_side }
+  if tower.lean.abs() > 7 * degree and tower.can_add_weight() { return :buy_time }
   if not works.ground.has_room_for_spoil() { return with_buckets_full(works) }
-  if works.ground.spoil.is_empty() { return introduction(works.plot) }
-  if works.ground.cells.any(is_cavity_in_clay) {
-    return "Cavities are still open in the clay. The tower will move when they close."
-  }
-
-  if tower.lean * works.plot.lean < 0 { return "Too far! The high side is on the {high_side} now." }
-  "Take small bites from under the {high_side} side, and watch the pendulum."
+  if works.ground.spoil.is_empty() { return :introduction }
+  if works.ground.cells.any(is_cavity_in_clay) { return :wait_for_clay }
+  if tower.lean * works.plot.lean < 0 { :too_far } else { :take_bites }
 }
 
-fn with_buckets_full(works: Works) -> Text {
-  if works.ground.cells.any(cell => cell is :cavity(_)) {
-    return "The buckets are full, so the drill can take no more."
-  }
-
-  if works.tower.lean.abs() <= degree {
-    return "The buckets are full. Weights can still draw it slowly upright."
-  }
-
-  advice_to_start_again
-}
-
-const advice_to_start_again =
-  "The buckets are full, and it still leans. Start again, with fewer bites."
-
-pub fn urges_restart(works: Works) -> Bool {
-  works.tower.has_fallen() or advice(works) == advice_to_start_again
+fn with_buckets_full(works: Works) -> Advice {
+  if works.ground.cells.any(cell => cell is :cavity(_)) { return :no_more_bites }
+  if works.tower.lean.abs() <= degree { :draw_upright } else { :start_again }
 }
 
 fn is_cavity_in_clay(cell: Cell) -> Bool {
