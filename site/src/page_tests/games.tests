@@ -43,6 +43,21 @@ test "no button loses the game but Start again and the other towers" {
   }
 }
 
+test "README.md's example plays out as it's shown" {
+  set_time_limit(480s)
+  tab = open_game()
+  expect tab.texts(css(".aim")) == ["Sand, about 0.31° left."]
+  for _ in 0..17 {
+    tab.press("b")
+    wait(3s)
+  }
+
+  wait_for_advice(tab, "Declared safe!", 45s)
+  expect tab.is_visible("Day 91") and tab.texts(css(".figure"))[0] == "0.14° right"
+  expect tab.texts(css(".advice")) == ["Declared safe! It took 82 grains."]
+  expect tab.is_visible("On to the harbor")
+}
+
 test "fifteen patient taps in the sand save the first tower" {
   set_time_limit(480s)
   tab = open_game()
